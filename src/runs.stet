@@ -1,0 +1,126 @@
+// The execution counts of test runs, and what several identical runs say together.
+
+// A line, or one of the branches on it.
+pub data Point { path: Text, line: Int, branch: Int? = none }
+
+// A file can't have more lines than the largest text has bytes.
+pub type LineNumber = Size where it >= 1
+
+pub type BadCount = no_such_line(path: Text, line: Int) | negative(at: Point, count: Int)
+
+pub BadCount is Shown {
+  fn text(self) -> Text {
+    match self {
+      :no_such_line(path, line) => "{path} can't have a line {line}"
+      :negative(at, count) => "{at.path}:{at.line} can't have run {count} times"
+    }
+  }
+}
+
+// Whether each line and branch of one file ran.
+type FileReport = Map<(Int, Int?), Bool>
+
+// The report of one run of the whole test suite. A file that it says nothing of has unknown
+// coverage, so an empty Run stands for a run whose report is missing.
+pub type Run { files: Map<Text, FileReport> }
+
+pub fn Run.new() -> Run {
+  claim every path: Text { not result.has_report(path) }
+
+  Run { files: Map() }
+}
+
+// Says that the run reported on a file, even if it found no code there.
+pub fn Run.add_file(edit self, path: Str) {
+  claim every other: Text {
+    @has_report(other) == (other == path or (old self).has_report(other))
+  }
+
+  claim every point: Point { @ran(point) == (old self).ran(point) }
+
+  if not @files.has(path) { @files[path] = Map() }
+}
+
+// Records how often a line ran. Lines that never ran have to be added too, with a count of 0.
+// Counts for the same line add up, so the shards of one run can be added one after another.
+pub fn Run.add_line(edit self, path: Str, line: Int, count: Int) fails BadCount {
+  @add(Point { path, line }, count)
+}
+
+// Records how often a branch was taken. Its number only has to tell it from the other branches on
+// its line, and has to be the same in every run, before the change and after it.
+pub fn Run.add_branch(edit self, path: Str, line: Int, branch: Int, count: Int) fails BadCount {
+  @add(Point { path, line, branch }, count)
+}
+
+fn Run.add(edit self, point: Point, count: Int) fails BadCount {
+  claim fails == (count < 0 or not 1 <= point.line <= 1 << 56)
+  claim if fails { identical(self, old self) }
+  claim if succeeds {
+    @ran(point) == some(count > 0 or (old self).ran(point) == true)
+  }
+
+  claim every other: Point { other == point or @ran(other) == (old self).ran(other) }
+  claim every path: Text {
+    path == point.path or @has_report(path) == (old self).has_report(path)
+  }
+
+  if LineNumber.of(point.line) is none { fail :no_such_line(point.path, point.line) }
+  if count < 0 { fail :negative(point, count) }
+  has_run = count > 0 or @ran(point) == true
+  edit file = @files.get_or_insert(point.path, Map())
+  file[(point.line, point.branch)] = has_run
+}
+
+pub fn Run.has_report(self, path: Str) -> Bool { @files.has(path) }
+
+// Returns whether a line or a branch ran, or none if the run doesn't list it.
+pub fn Run.ran(self, point: Point) -> Bool? {
+  file = try @files.get(point.path)
+  try file.get((point.line, point.branch))
+}
+
+// What the runs on one side of a change say of a line or a branch.
+pub type Coverage =
+  | covered   // Every run covered it.
+  | untested  // It's code, and no run covered it.
+  | flaky     // Some runs covered it and some didn't.
+  | unknown   // There are no runs, or one of them has no report on its file.
+  | not_code  // Every run reported on its file, and none lists it.
+
+pub fn coverage_of(point: Point, runs: [Run]) -> Coverage {
+  claim (result == :unknown) == not is_reported(point.path, runs)
+  claim (result == :covered) == always_ran(point, runs)
+  claim (result == :untested) == never_ran(point, runs)
+  claim (result == :flaky) == (is_reported(point.path, runs) and varies(point, runs))
+  claim (result == :not_code) == (is_reported(point.path, runs) and not is_listed(point, runs))
+
+  if runs.is_empty() or runs.any(run => not run.has_report(point.path)) { return :unknown }
+  if runs.all(run => run.ran(point) == true) { return :covered }
+  if runs.any(run => run.ran(point) == true) { return :flaky }
+  if runs.any(run => run.ran(point) == false) { :untested } else { :not_code }
+}
+
+// The claims are written in terms of these definitions.
+
+pub spec fn is_reported(path: Str, runs: [Run]) -> Bool {
+  runs.size > 0 and every run in runs { run.has_report(path) }
+}
+
+pub spec fn is_listed(point: Point, runs: [Run]) -> Bool {
+  any run in runs { run.ran(point) is not none }
+}
+
+pub spec fn always_ran(point: Point, runs: [Run]) -> Bool {
+  runs.size > 0 and every run in runs { run.ran(point) == true }
+}
+
+pub spec fn never_ran(point: Point, runs: [Run]) -> Bool {
+  is_reported(point.path, runs)
+    and is_listed(point, runs)
+    and every run in runs { run.ran(point) != true }
+}
+
+pub spec fn varies(point: Point, runs: [Run]) -> Bool {
+  (any run in runs { run.ran(point) == true }) and any run in runs { run.ran(point) != true }
+}
