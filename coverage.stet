@@ -3,9 +3,20 @@
 
 pub module
 
+import ./src/blocks
+import ./src/change
+import ./src/hunks
 import ./src/runs
 
 pub type Run = runs.Run
 pub type Point = runs.Point
 pub type Coverage = runs.Coverage
 pub type BadCount = runs.BadCount
+
+pub type Change = change.Change
+pub type FileChange = change.FileChange
+pub type Hunk = hunks.Hunk
+pub type Move = change.Move
+pub type Position = blocks.Position
+pub type Side = change.Side
+pub type BadChange = change.BadChange

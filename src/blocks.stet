@@ -2,6 +2,10 @@
 
 pub data Position { path: Text, line: Int }
 
+pub Position is Shown {
+  fn text(self) -> Text { "{@path}:{@line}" }
+}
+
 // Consecutive lines that are on both sides of a change. They start at `start` on one side, and at
 // `target` on the other.
 pub data Block { start: Position, target: Position, size: Size, is_moved: Bool }
