@@ -4,6 +4,7 @@
 pub module
 
 import ./src/blocks
+import ./src/categories
 import ./src/change
 import ./src/hunks
 import ./src/runs
@@ -20,3 +21,5 @@ pub type Move = change.Move
 pub type Position = blocks.Position
 pub type Side = change.Side
 pub type BadChange = change.BadChange
+
+pub type Category = categories.Category
