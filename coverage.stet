@@ -7,7 +7,10 @@ import ./src/blocks
 import ./src/categories
 import ./src/change
 import ./src/hunks
+import ./src/pairing
 import ./src/runs
+
+pub type Measure = runs.Measure
 
 pub type Run = runs.Run
 pub type Point = runs.Point
@@ -23,3 +26,5 @@ pub type Side = change.Side
 pub type BadChange = change.BadChange
 
 pub type Category = categories.Category
+pub type Entry = pairing.Entry
+pub type State = pairing.State

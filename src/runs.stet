@@ -3,6 +3,12 @@
 // A line, or one of the branches on it.
 pub data Point { path: Text, line: Int, branch: Int? = none }
 
+pub type Measure = lines | branches
+
+pub fn Point.measure(self) -> Measure {
+  if @branch is none { :lines } else { :branches }
+}
+
 // A file can't have more lines than the largest text has bytes.
 pub type LineNumber = Size where it >= 1
 
@@ -78,6 +84,58 @@ pub fn Run.has_report(self, path: Str) -> Bool { @files.has(path) }
 pub fn Run.ran(self, point: Point) -> Bool? {
   file = try @files.get(point.path)
   try file.get((point.line, point.branch))
+}
+
+// Returns the lines, or the branches, that at least one of the runs lists.
+pub fn listed_points(runs: [Run], measure: Measure) -> Set<Point> {
+  claim every point: Point {
+    result.has(point) == (point.measure() == measure and is_listed(point, runs))
+  }
+
+  var points = Set<Point>()
+  for run in runs { run.add_points_to(edit points, measure) }
+  points
+}
+
+fn Run.add_points_to(self, edit points: Set<Point>, measure: Measure) {
+  claim every point: Point {
+    points.has(point)
+      == ((old points).has(point) or (point.measure() == measure and @ran(point) is not none))
+  }
+
+  for path, file in @files {
+    invariant every point: Point {
+      points.has(point)
+        == ((old points).has(point)
+          or (point.measure() == measure and @ran(point) is not none and not _rest.has(point.path)))
+    }
+
+    add_file_points(edit points, path, file, measure)
+  }
+}
+
+fn add_file_points(edit points: Set<Point>, path: Str, file: FileReport, measure: Measure) {
+  claim every point: Point {
+    points.has(point)
+      == ((old points).has(point)
+        or (point.measure() == measure
+          and point.path == path
+          and file.has((point.line, point.branch))))
+  }
+
+  for (line, branch), _ in file {
+    invariant every point: Point {
+      points.has(point)
+        == ((old points).has(point)
+          or (point.measure() == measure
+            and point.path == path
+            and file.has((point.line, point.branch))
+            and not _rest.has((point.line, point.branch))))
+    }
+
+    point = Point { path, line, branch }
+    if point.measure() == measure { points.add(point) }
+  }
 }
 
 // What the runs on one side of a change say of a line or a branch.
