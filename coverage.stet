@@ -4,6 +4,7 @@
 pub module
 
 import ./src/blocks
+import ./src/breakdown
 import ./src/categories
 import ./src/change
 import ./src/hunks
@@ -28,3 +29,4 @@ pub type BadChange = change.BadChange
 pub type Category = categories.Category
 pub type Entry = pairing.Entry
 pub type State = pairing.State
+pub type Breakdown = breakdown.Breakdown

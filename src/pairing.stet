@@ -12,6 +12,14 @@ pub data State { point: Point, coverage: Coverage }
 // What happened to one line or branch. `before` is none if the change added it, and `after` is none
 // if the change removed it.
 pub data Entry { category: Category, before: State?, after: State?, is_moved: Bool }
+  where before is not none or after is not none
+
+// Returns where it is now, or where it was if the change removed it.
+pub fn Entry.point(self) -> read Point {
+  if @after is some(state) { return state.point }
+  state = @before else panic("an entry has at least one side")
+  state.point
+}
 
 pub fn Entry.state(self, side: Side) -> read State? {
   if side is :before { try @before } else { try @after }
@@ -21,15 +29,7 @@ pub fn Entry.coverage(self, side: Side) -> Coverage? { @state(side)?.coverage }
 
 // Returns an entry for each line or branch that some run lists, in no particular order.
 pub fn pair_up(change: Change, before: [Run], after: [Run], measure: Measure) -> List<Entry> {
-  claim every entry in result { is_true_entry(entry, change, before, after) }
-  claim every point in listed_points(before, measure) {
-    any entry in result { entry.before?.point == point }
-  }
-
-  claim every point in listed_points(after, measure) {
-    any entry in result { entry.after?.point == point }
-  }
-
+  claim describes(result, change, before, after, measure)
   claim result.count(entry => entry.coverage(:before) == :covered)
     == covered_count(listed_points(before, measure), before)
   claim result.count(entry => entry.coverage(:after) == :covered)
@@ -117,8 +117,29 @@ fn entry_for(point: Point, side: Side, change: Change, before: [Run], after: [Ru
   }
 }
 
+// Each entry is true, and nothing that a run lists is left out.
+pub spec fn describes(
+  entries: [Entry],
+  change: Change,
+  before: [Run],
+  after: [Run],
+  measure: Measure,
+) -> Bool {
+  (every entry in entries { is_true_entry(entry, change, before, after) })
+    and lists_all(entries, :before, before, measure)
+    and lists_all(entries, :after, after, measure)
+}
+
+spec fn lists_all(entries: [Entry], side: Side, runs: [Run], measure: Measure) -> Bool {
+  every point: Point {
+    if point.measure() == measure and is_listed(point, runs) {
+      any entry in entries { entry.state(side)?.point == point }
+    }
+  }
+}
+
 // Both sides of an entry are the same code, and it says what the runs say of them.
-pub spec fn is_true_entry(entry: Entry, change: Change, before: [Run], after: [Run]) -> Bool {
+spec fn is_true_entry(entry: Entry, change: Change, before: [Run], after: [Run]) -> Bool {
   is_true_state(entry.before, entry.after, :before, change, before)
     and is_true_state(entry.after, entry.before, :after, change, after)
     and categorize(entry.before?.coverage, entry.after?.coverage) == entry.category
