@@ -8,6 +8,7 @@ import ./src/breakdown
 import ./src/categories
 import ./src/change
 import ./src/hunks
+import ./src/missing
 import ./src/pairing
 import ./src/runs
 
@@ -30,3 +31,5 @@ pub type Category = categories.Category
 pub type Entry = pairing.Entry
 pub type State = pairing.State
 pub type Breakdown = breakdown.Breakdown
+pub type MissingReport = missing.MissingReport
+pub type StaleReport = missing.StaleReport

@@ -121,6 +121,14 @@ pub fn Change.is_moved(self, side: Side, path: Str, line: Int) -> Bool {
   @map(side).index.find(path, line) is some(block) and block.is_moved
 }
 
+// Returns the files on one side that the change added, deleted, edited or renamed.
+pub fn Change.paths(self, side: Side) -> List<Text> { @map(side).paths.keys() }
+
+// Whether a file can be there on one side. An added file can't before, nor a deleted one after.
+pub fn Change.can_have(self, side: Side, path: Str) -> Bool {
+  @map(side).paths.has(path) or not @names(path)
+}
+
 fn Change.names(self, path: Str) -> Bool { @before.paths.has(path) or @after.paths.has(path) }
 
 fn Change.map(self, side: Side) -> read SideMap {

@@ -86,6 +86,24 @@ pub fn Run.ran(self, point: Point) -> Bool? {
   try file.get((point.line, point.branch))
 }
 
+// Returns the files that at least one of the runs reported on.
+pub fn reported_paths(runs: [Run]) -> Set<Text> {
+  claim every path: Text {
+    result.has(path) == any run in runs { run.has_report(path) }
+  }
+
+  var paths = Set<Text>()
+  for at, run in runs {
+    invariant every path: Text {
+      paths.has(path) == any done in runs[..at] { done.has_report(path) }
+    }
+
+    paths.extend(run.files.keys())
+  }
+
+  paths
+}
+
 // Returns the lines, or the branches, that at least one of the runs lists.
 pub fn listed_points(runs: [Run], measure: Measure) -> Set<Point> {
   claim every point: Point {
