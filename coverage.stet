@@ -1,35 +1,56 @@
 // Carries line and branch coverage across an edit, to show which new code is untested and which
 // untouched code lost its tests.
+//
+// Describe the edit as a Change, put the counts of each test run in a Run, and call `compare`.
 
 pub module
 
 import ./src/blocks
 import ./src/breakdown
 import ./src/categories
-import ./src/change
+import ./src/change as changes
 import ./src/hunks
-import ./src/missing
+import ./src/missing { missing_reports }
 import ./src/pairing
+import ./src/report
 import ./src/runs
 
-pub type Measure = runs.Measure
+// The edit.
+pub type Change = changes.Change
+pub type FileChange = changes.FileChange
+pub type Hunk = hunks.Hunk
+pub type Move = changes.Move
+pub type Position = blocks.Position
+pub type Side = changes.Side
 
+// The counts.
 pub type Run = runs.Run
 pub type Point = runs.Point
-pub type Coverage = runs.Coverage
-pub type BadCount = runs.BadCount
+pub type Measure = runs.Measure
 
-pub type Change = change.Change
-pub type FileChange = change.FileChange
-pub type Hunk = hunks.Hunk
-pub type Move = change.Move
-pub type Position = blocks.Position
-pub type Side = change.Side
-pub type BadChange = change.BadChange
-
+// The answer.
+pub type Report = report.Report
+pub type Verdict = report.Verdict
+pub type Breakdown = breakdown.Breakdown
 pub type Category = categories.Category
 pub type Entry = pairing.Entry
 pub type State = pairing.State
-pub type Breakdown = breakdown.Breakdown
+pub type Coverage = runs.Coverage
 pub type MissingReport = missing.MissingReport
+
+// The failures.
+pub type BadChange = changes.BadChange
+pub type BadCount = runs.BadCount
 pub type StaleReport = missing.StaleReport
+
+// Compares runs of the test suite from before a change with runs from after it. The runs on a side
+// should be repeats of the same tests on the same code, since what varies among them is set aside.
+pub fn compare(change: Change, before: [Run], after: [Run]) -> Report fails StaleReport {
+  missing_before = missing_reports(change, :before, before, after)
+  missing_after = missing_reports(change, :after, after, before)
+  Report {
+    lines: Breakdown.new(change, before, after, :lines),
+    branches: Breakdown.new(change, before, after, :branches),
+    missing_reports: missing_before + missing_after,
+  }
+}

@@ -10,12 +10,7 @@ import ./runs { Coverage, Measure, Run, listed_points }
 pub type Breakdown { pub readonly entries: List<Entry> }
   claim every entry in @entries { entry.category.effect == gain_of(entry) }
 
-internal fn Breakdown.new(
-  change: Change,
-  before: [Run],
-  after: [Run],
-  measure: Measure,
-) -> Breakdown {
+pub fn Breakdown.new(change: Change, before: [Run], after: [Run], measure: Measure) -> Breakdown {
   claim describes(result.entries, change, before, after, measure)
   claim result.total(:before, :covered) == covered_count(listed_points(before, measure), before)
   claim result.total(:after, :covered) == covered_count(listed_points(after, measure), after)

@@ -1,0 +1,32 @@
+// What one change did to coverage.
+
+import ./breakdown { Breakdown }
+import ./categories { Category }
+import ./missing { MissingReport }
+import ./pairing { Entry }
+
+pub data Report { lines: Breakdown, branches: Breakdown, missing_reports: List<MissingReport> }
+
+// Returns the added lines, and then the added branches, that no later run covered.
+pub fn Report.untested_additions(self) -> List<Entry> { @entries_in(:added_untested) }
+
+// Returns the untouched or moved lines, and then branches, that every earlier run covered and no
+// later run did.
+pub fn Report.indirect_losses(self) -> List<Entry> { @entries_in(:lost) }
+
+fn Report.entries_in(self, category: Category) -> List<Entry> {
+  @lines.entries_in(category) + @branches.entries_in(category)
+}
+
+pub type Verdict =
+  | needs_tests   // There's an untested addition or an indirect loss.
+  | inconclusive  // None was found, but a missing report could be hiding one.
+  | clean         // There's none, apart from flaky code, which is set aside.
+
+pub fn Report.verdict(self) -> Verdict {
+  if not @untested_additions().is_empty() or not @indirect_losses().is_empty() {
+    return :needs_tests
+  }
+
+  if @missing_reports.is_empty() { :clean } else { :inconclusive }
+}
