@@ -46,6 +46,17 @@ pub type StaleReport = missing.StaleReport
 // Compares runs of the test suite from before a change with runs from after it. The runs on a side
 // should be repeats of the same tests on the same code, since what varies among them is set aside.
 pub fn compare(change: Change, before: [Run], after: [Run]) -> Report fails StaleReport {
+  claim if succeeds {
+    every measure: Measure {
+      result.breakdown(measure).explains(change, before, after, measure)
+    }
+  }
+
+  claim if succeeds and result.missing_reports.is_empty() {
+    (every path in change.paths(:before) { runs.is_reported(path, before) })
+      and every path in change.paths(:after) { runs.is_reported(path, after) }
+  }
+
   missing_before = missing_reports(change, :before, before, after)
   missing_after = missing_reports(change, :after, after, before)
   Report {

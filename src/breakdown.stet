@@ -11,9 +11,7 @@ pub type Breakdown { pub readonly entries: List<Entry> }
   claim every entry in @entries { entry.category.effect == gain_of(entry) }
 
 pub fn Breakdown.new(change: Change, before: [Run], after: [Run], measure: Measure) -> Breakdown {
-  claim describes(result.entries, change, before, after, measure)
-  claim result.total(:before, :covered) == covered_count(listed_points(before, measure), before)
-  claim result.total(:after, :covered) == covered_count(listed_points(after, measure), after)
+  claim result.explains(change, before, after, measure)
 
   var entries = pair_up(change, before, after, measure)
   entries.sort_by(entry => {
@@ -46,12 +44,23 @@ pub fn Breakdown.total(self, side: Side, coverage: Coverage) -> Int {
 
 // Returns the change in the number that are covered, which the categories' effects add up to.
 pub fn Breakdown.net_change(self) -> Int {
-  claim result == Category.all.sum(
-    category => category.effect * @entries.count(entry => entry.category == category)
-  )
+  claim result == Category.all.sum(category => @effect(category))
 
   proof effects_add_up(@entries)
   @total(:after, :covered) - @total(:before, :covered)
+}
+
+// The entries are true and complete, and the totals are those of the runs themselves.
+pub spec fn Breakdown.explains(
+  self,
+  change: Change,
+  before: [Run],
+  after: [Run],
+  measure: Measure,
+) -> Bool {
+  describes(@entries, change, before, after, measure)
+    and @total(:before, :covered) == covered_count(listed_points(before, measure), before)
+    and @total(:after, :covered) == covered_count(listed_points(after, measure), after)
 }
 
 spec fn gain_of(entry: Entry) -> Int {

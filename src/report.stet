@@ -4,8 +4,13 @@ import ./breakdown { Breakdown }
 import ./categories { Category }
 import ./missing { MissingReport }
 import ./pairing { Entry }
+import ./runs { Measure }
 
 pub data Report { lines: Breakdown, branches: Breakdown, missing_reports: List<MissingReport> }
+
+pub fn Report.breakdown(self, measure: Measure) -> read Breakdown {
+  if measure is :lines { @lines } else { @branches }
+}
 
 // Returns the added lines, and then the added branches, that no later run covered.
 pub fn Report.untested_additions(self) -> List<Entry> { @entries_in(:added_untested) }
@@ -15,6 +20,12 @@ pub fn Report.untested_additions(self) -> List<Entry> { @entries_in(:added_untes
 pub fn Report.indirect_losses(self) -> List<Entry> { @entries_in(:lost) }
 
 fn Report.entries_in(self, category: Category) -> List<Entry> {
+  claim every entry: Entry {
+    result.has(entry)
+      == (entry.category == category
+        and (@lines.entries.has(entry) or @branches.entries.has(entry)))
+  }
+
   @lines.entries_in(category) + @branches.entries_in(category)
 }
 

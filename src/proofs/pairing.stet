@@ -2,7 +2,7 @@
 
 part of pairing
 
-proof fn carried_back(point: Point, side: Side, change: Change) {
+pub proof fn carried_back(point: Point, side: Side, change: Change) {
   claim if carried(point, side, change) is some(there) {
     carried(there, side.other(), change) == point
   }

@@ -1,0 +1,116 @@
+// The package's rules, as laws about what `compare` returns. Users can't import this file.
+
+import ./coverage { Category, Change, Entry, Measure, Point, Report, Run, Side, compare }
+import ./src/pairing { carried_back, covered_count }
+import ./src/runs as counts { always_ran, is_reported, listed_points, never_ran, varies }
+
+// The categories' effects add up to the change in covered code, as counted in the runs themselves.
+pub proof fn gains_and_losses_add_up(
+  change: Change,
+  before: [Run],
+  after: [Run],
+  measure: Measure,
+) {
+  claim if compare(change, before, after) returns report {
+    Category.all.sum(category => report.breakdown(measure).effect(category))
+        == report.breakdown(measure).net_change()
+      and report.breakdown(measure).net_change()
+        == covered_count(listed_points(after, measure), after)
+          - covered_count(listed_points(before, measure), before)
+  }
+}
+
+// Whether the change takes one line to another, or a branch to the same branch of that line.
+spec fn becomes(change: Change, was: Point, now: Point) -> Bool {
+  change.new_position(was.path, was.line) is some(position)
+    and position.path == now.path
+    and position.line == now.line
+    and was.branch == now.branch
+}
+
+// A loss is code that the change kept, which every earlier run covered and no later run did.
+pub proof fn every_loss_is_real(change: Change, before: [Run], after: [Run]) {
+  claim if compare(change, before, after) returns report {
+    every entry in report.indirect_losses() {
+      entry.before is some(was)
+        and entry.after is some(now)
+        and becomes(change, was.point, now.point)
+        and before.size > 0
+        and after.size > 0
+        and (every run in before { run.ran(was.point) == true })
+        and every run in after {
+          run.has_report(now.point.path) and run.ran(now.point) != true
+        }
+    }
+  }
+}
+
+// All such code is reported, provided that a later run still lists it.
+pub proof fn every_loss_is_reported(
+  change: Change,
+  before: [Run],
+  after: [Run],
+  was: Point,
+  now: Point,
+) {
+  require becomes(change, was, now), always_ran(was, before), never_ran(now, after)
+
+  claim if compare(change, before, after) returns report {
+    any entry in report.indirect_losses() { entry.after?.point == now }
+  }
+
+  carried_back(was, :before, change)
+  if compare(change, before, after) returns report {
+    entries = report.breakdown(now.measure()).entries
+    prove any entry in entries { entry.state(:after)?.point == now }
+    if entries.first_where(entry => entry.state(:after)?.point == now) is some(found) {
+      prove found.category == :lost
+      prove report.indirect_losses().has(found)
+    }
+  }
+}
+
+// The untested additions are exactly the code that the change wrote and that no later run covered.
+pub proof fn untested_additions_are_exact(
+  change: Change,
+  before: [Run],
+  after: [Run],
+  point: Point,
+) {
+  claim if compare(change, before, after) returns report {
+    (any entry in report.untested_additions() { entry.point() == point })
+      == (change.old_position(point.path, point.line) is none and never_ran(point, after))
+  }
+}
+
+// Code is never called tested, untested, gained or lost on the word of a report that's missing, or
+// of runs that disagree.
+pub proof fn doubt_is_never_a_finding(
+  change: Change,
+  before: [Run],
+  after: [Run],
+  side: Side,
+  measure: Measure,
+) {
+  spec runs = if side is :before { before } else { after }
+
+  claim if compare(change, before, after) returns report {
+    every entry in report.breakdown(measure).entries {
+      if entry.state(side) is some(state) {
+        if not is_reported(state.point.path, runs) {
+          entry.category.is_unknown()
+        } else if varies(state.point, runs) {
+          entry.category.is_flaky() or entry.category.is_unknown()
+        }
+      }
+    }
+  }
+}
+
+// A change doesn't pass just because a file that it touched was never measured.
+pub proof fn silence_is_not_clean(change: Change, before: [Run], after: [Run]) {
+  claim if compare(change, before, after) returns report and report.verdict() == :clean {
+    (every path in change.paths(:before) { is_reported(path, before) })
+      and every path in change.paths(:after) { is_reported(path, after) }
+  }
+}
