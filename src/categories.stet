@@ -8,8 +8,8 @@ pub table Category   | effect: Int | title: Str {
   added_untested     | 0           | "added, untested"
   removed_covered    | -1          | "removed, was covered"
   removed_untested   | 0           | "removed, was untested"
-  gained             | 1           | "gained its tests"
-  lost               | -1          | "lost its tests"
+  gained             | 1           | "gained tests"
+  lost               | -1          | "lost tests"
   still_covered      | 0           | "still covered"
   still_untested     | 0           | "still untested"
   included_covered   | 1           | "newly measured, covered"

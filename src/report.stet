@@ -1,10 +1,13 @@
 // What one change did to coverage.
 
+part summary
+
 import ./breakdown { Breakdown }
 import ./categories { Category }
+import ./change { Side }
 import ./missing { MissingReport }
 import ./pairing { Entry }
-import ./runs { Measure }
+import ./runs { Coverage, Measure, Point }
 
 pub data Report { lines: Breakdown, branches: Breakdown, missing_reports: List<MissingReport> }
 

@@ -1,21 +1,7 @@
 // Uses the package as another program would.
 
 import coverage { Change, Entry, Hunk, Move, Position, Run, StaleReport, compare }
-
-// Each character of a file's text is the count of a line, or a space if that line isn't code.
-fn run_of(files: [(Str, Str)]) -> Run {
-  var run = Run.new()
-  for (path, counts) in files {
-    run.add_file(path)
-    for at, count in counts.bytes {
-      if count != ' ' { run.add_line(path, at + 1, Int(count - '0')) }
-    }
-  }
-
-  run
-}
-
-fn runs_of_a(runs: [Str]) -> List<Run> { runs.map(counts => run_of([("a.c", counts)])) }
+import ./helpers { run_of, runs_of_a }
 
 fn places(entries: [Entry]) -> List<Text> {
   entries.map(entry => "{entry.point().path}:{entry.point().line}")
