@@ -1,0 +1,70 @@
+// Compares three runs on each side of a change to a project with a million lines of code and half a
+// million branches. The change has 20,000 hunks and 10,000 moves.
+
+import coverage { Change, FileChange, Hunk, Move, Position, Run, Side }
+
+const file_count = 2_000
+const lines_per_file = 500
+
+fn path_of(file: Int) -> Text { "src/components/module_{file}/implementation.c" }
+
+// In each hundred lines, line 10 is rewritten in place, and line 50 moves to the next file.
+fn large_change() -> Change {
+  var files = List<FileChange>(), moves = List<Move>()
+  for file in 0..file_count {
+    var hunks = List<Hunk>()
+    for base in 0..lines_per_file by 100 {
+      for line in [base + 10, base + 50] {
+        hunks.push(Hunk { old_start: line, old_count: 1, new_start: line, new_count: 1 })
+      }
+
+      from = Position { path: path_of(file), line: base + 50 }
+      moves.push(Move {
+        from,
+        to: Position { ..from, path: path_of((file + 1) % file_count) },
+        count: 1,
+      })
+    }
+
+    files.push(:edited(path_of(file), hunks))
+  }
+
+  Change.new(files, moves)
+}
+
+// After the change, lines 10 and 20 of each hundred never run, and line 30 only does in one run.
+fn large_run(side: Side, number: Int) -> Run {
+  var run = Run.new()
+  for file in 0..file_count {
+    path = path_of(file)
+    for line in 1..=lines_per_file {
+      is_skipped = side is :after and (line % 100 is 10 | 20 or (line % 100 == 30 and number > 0))
+      count = if is_skipped { 0 } else { line }
+      run.add_line(path, line, count)
+      if line % 4 == 0 {
+        for branch in 0..2 { run.add_branch(path, line, branch, count) }
+      }
+    }
+  }
+
+  run
+}
+
+fn main() -> u8 {
+  before = List.filled_by(3, number => large_run(:before, number))
+  after = List.filled_by(3, number => large_run(:after, number))
+  report = coverage.compare(large_change(), before, after)
+  found = [
+    report.lines.entries.size,
+    report.lines.net_change(),
+    report.lines.count(:covered_to_flaky),
+    report.lines.entries.count(entry => entry.is_moved),
+    report.untested_additions().size,
+    report.indirect_losses().size,
+    report.summary().count("implementation.c"),
+  ]
+
+  if found == [1_010_000, -30_000, 10_000, 10_000, 10_000, 30_000, 50_000] { return 0 }
+  Log.line("found {found}")
+  1
+}
