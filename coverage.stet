@@ -5,8 +5,11 @@
 
 pub module
 
+// Counts and hunks come from other tools, so no number in them may cause an overflow.
+must only panic explicitly
+
 import ./src/blocks
-import ./src/breakdown
+import ./src/breakdown { break_down }
 import ./src/categories
 import ./src/change as changes
 import ./src/hunks
@@ -60,8 +63,8 @@ pub fn compare(change: Change, before: [Run], after: [Run]) -> Report fails Stal
   missing_before = missing_reports(change, :before, before, after)
   missing_after = missing_reports(change, :after, after, before)
   Report {
-    lines: Breakdown.new(change, before, after, :lines),
-    branches: Breakdown.new(change, before, after, :branches),
+    lines: break_down(change, before, after, :lines),
+    branches: break_down(change, before, after, :branches),
     missing_reports: missing_before + missing_after,
   }
 }

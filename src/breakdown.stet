@@ -10,7 +10,7 @@ import ./runs { Coverage, Measure, Run, listed_points }
 pub type Breakdown { pub readonly entries: List<Entry> }
   claim every entry in @entries { entry.category.effect == gain_of(entry) }
 
-pub fn Breakdown.new(change: Change, before: [Run], after: [Run], measure: Measure) -> Breakdown {
+pub fn break_down(change: Change, before: [Run], after: [Run], measure: Measure) -> Breakdown {
   claim result.explains(change, before, after, measure)
 
   var entries = pair_up(change, before, after, measure)

@@ -15,7 +15,7 @@ fn sample() -> Breakdown {
   hunk = Hunk { old_start: 1, old_count: 2, new_start: 1, new_count: 3 }
   before = [run_of("1135 0"), run_of("1144 0")]
   after = [run_of("10000 2"), run_of("10007 1")]
-  Breakdown.new(Change.new([:edited("a.c", [hunk])]), before, after, :lines)
+  break_down(Change.new([:edited("a.c", [hunk])]), before, after, :lines)
 }
 
 test "the categories explain the movement in the total" {

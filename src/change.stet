@@ -109,7 +109,7 @@ pub fn Change.old_position(self, path: Str, line: Int) -> Position? {
 }
 
 // Returns where a line on one side of the change is on the other.
-pub fn Change.counterpart(self, side: Side, path: Str, line: Int) -> Position? {
+internal fn Change.counterpart(self, side: Side, path: Str, line: Int) -> Position? {
   if line < 1 { return none }
   if not @names(path) { return Position { path, line } }
   block = try @map(side).index.find(path, line)
@@ -117,7 +117,7 @@ pub fn Change.counterpart(self, side: Side, path: Str, line: Int) -> Position? {
 }
 
 // Whether a line on one side of the change is in a declared move.
-pub fn Change.is_moved(self, side: Side, path: Str, line: Int) -> Bool {
+internal fn Change.is_moved(self, side: Side, path: Str, line: Int) -> Bool {
   @map(side).index.find(path, line) is some(block) and block.is_moved
 }
 
@@ -125,7 +125,7 @@ pub fn Change.is_moved(self, side: Side, path: Str, line: Int) -> Bool {
 pub fn Change.paths(self, side: Side) -> List<Text> { @map(side).paths.keys() }
 
 // Whether a file can be there on one side. An added file can't before, nor a deleted one after.
-pub fn Change.can_have(self, side: Side, path: Str) -> Bool {
+internal fn Change.can_have(self, side: Side, path: Str) -> Bool {
   @map(side).paths.has(path) or not @names(path)
 }
 

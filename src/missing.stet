@@ -5,7 +5,7 @@ import ./runs { Run, is_reported, reported_paths }
 
 // A file whose coverage is unknown on one side. `runs` has the indexes of the runs that have no
 // report on it, and is empty if that side has no runs at all.
-pub data MissingReport { side: Side, path: Text, runs: List<Int> }
+pub data MissingReport { side: Side, path: Text, runs: List<Size> }
 
 // A run reports on a file that the change says isn't there, such as a deleted one. Either it ran on
 // other code, or the sides are swapped, and its lines would pass for additions or removals.
@@ -51,6 +51,6 @@ fn missing_report(side: Side, path: Str, runs: [Run]) -> MissingReport? {
   claim if result is some(missing) { missing.side == side and missing.path == path }
 
   if not runs.is_empty() and runs.all(run => run.has_report(path)) { return none }
-  indexes = List.filled_by(runs.size, at => at)
+  indexes = List.filled_by(runs.size, at => Size(at))
   MissingReport { side, path, runs: indexes.filter(at => not runs[at].has_report(path)) }
 }

@@ -4,7 +4,7 @@ fn run_on(paths: [Str]) -> Run {
   run
 }
 
-fn missing(change: Change, side: Side, runs: [Run], other_runs: [Run]) -> List<(Text, List<Int>)> {
+fn missing(change: Change, side: Side, runs: [Run], other_runs: [Run]) -> List<(Text, List<Size>)> {
   missing_reports(change, side, runs, other_runs).map(each => (each.path, each.runs))
 }
 

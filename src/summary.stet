@@ -60,7 +60,7 @@ fn is_line_above(point: Point, next: Point) -> Bool {
   point.branch is none
     and next.branch is none
     and point.path == next.path
-    and next.line - point.line == 1
+    and point.line.checked_add(1) == next.line
 }
 
 fn describe_range(first: Entry, last: Entry) -> Text {
