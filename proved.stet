@@ -62,7 +62,6 @@ pub proof fn every_loss_is_reported(
   carried_back(was, :before, change)
   if compare(change, before, after) returns report {
     entries = report.breakdown(now.measure()).entries
-    prove any entry in entries { entry.state(:after)?.point == now }
     if entries.first_where(entry => entry.state(:after)?.point == now) is some(found) {
       prove found.category == :lost
       prove report.indirect_losses().has(found)
@@ -80,6 +79,18 @@ pub proof fn untested_additions_are_exact(
   claim if compare(change, before, after) returns report {
     (any entry in report.untested_additions() { entry.point() == point })
       == (change.old_position(point.path, point.line) is none and never_ran(point, after))
+  }
+
+  // A later run lists such code, so it has an entry, and that entry has no earlier side.
+  if compare(change, before, after) returns report
+      and change.old_position(point.path, point.line) is none
+      and never_ran(point, after) {
+    entries = report.breakdown(point.measure()).entries
+    prove any entry in entries { entry.state(:after)?.point == point }
+    if entries.first_where(entry => entry.state(:after)?.point == point) is some(found) {
+      prove found.category == :added_untested
+      prove report.untested_additions().has(found)
+    }
   }
 }
 

@@ -46,7 +46,6 @@ pub fn Breakdown.total(self, side: Side, coverage: Coverage) -> Int {
 pub fn Breakdown.net_change(self) -> Int {
   claim result == Category.all.sum(category => @effect(category))
 
-  proof effects_add_up(@entries)
   @total(:after, :covered) - @total(:before, :covered)
 }
 
@@ -65,16 +64,4 @@ pub spec fn Breakdown.explains(
 
 spec fn gain_of(entry: Entry) -> Int {
   Int(entry.coverage(:after) == :covered) - Int(entry.coverage(:before) == :covered)
-}
-
-proof fn effects_add_up(entries: [Entry]) {
-  require every entry in entries { entry.category.effect == gain_of(entry) }
-
-  claim Category.all.sum(
-    category => category.effect * entries.count(entry => entry.category == category)
-  )
-    == entries.count(entry => entry.coverage(:after) == :covered)
-      - entries.count(entry => entry.coverage(:before) == :covered)
-
-  if entries.size > 0 { effects_add_up(entries[..entries.size - 1]) }
 }

@@ -3,7 +3,7 @@
 part proofs/pairing
 
 import ./categories { Category, categorize }
-import ./change { Change, Side, leads_back }
+import ./change { Change, Side }
 import ./runs { Coverage, Measure, Point, Run, always_ran, coverage_of, is_listed, listed_points }
 
 // Where a line or a branch is on one side of a change, and how it's covered there.
@@ -40,6 +40,13 @@ pub fn pair_up(change: Change, before: [Run], after: [Run], measure: Measure) ->
   unpaired = unpaired_points(old_points, new_points, change)
   olds = entries_for(old_points.keys(), :before, change, before, after)
   rest = entries_for(unpaired, :after, change, before, after)
+
+  // Whatever the later runs cover, they also list.
+  prove every point in old_points {
+    if carried(point, :before, change) is some(there) and always_ran(there, after) {
+      new_points.has(there)
+    }
+  }
 
   proof each_is_counted_once(old_points.keys(), new_points.keys(), change, after)
   prove every point in unpaired { not is_covered_across(point, :after, change, before) }

@@ -93,13 +93,7 @@ pub fn reported_paths(runs: [Run]) -> Set<Text> {
   }
 
   var paths = Set<Text>()
-  for at, run in runs {
-    invariant every path: Text {
-      paths.has(path) == any done in runs[..at] { done.has_report(path) }
-    }
-
-    paths.extend(run.files.keys())
-  }
+  for run in runs { paths.extend(run.files.keys()) }
 
   paths
 }

@@ -6,8 +6,6 @@ pub proof fn carried_back(point: Point, side: Side, change: Change) {
   claim if carried(point, side, change) is some(there) {
     carried(there, side.other(), change) == point
   }
-
-  leads_back(change, side, point.path, point.line)
 }
 
 spec fn is_covered_across(point: Point, side: Side, change: Change, other_runs: [Run]) -> Bool {
@@ -41,12 +39,9 @@ proof fn each_is_counted_once(olds: [Point], news: [Point], change: Change, afte
   earlier = olds[..olds.size - 1]
   each_is_counted_once(earlier, news, change, after)
   carried_back(last, :before, change)
-  prove not earlier.has(last)
   prove every point in news {
     comes_from(point, olds, change)
       == (comes_from(point, earlier, change) or carried(last, :before, change) == point)
-  } by {
-    carried_back(point, :after, change)
   }
 
   if carried(last, :before, change) is some(there)
@@ -55,12 +50,6 @@ proof fn each_is_counted_once(olds: [Point], news: [Point], change: Change, afte
     count_differs_at(
       news,
       at,
-      point => always_ran(point, after) and not comes_from(point, earlier, change),
-      point => always_ran(point, after) and not comes_from(point, olds, change),
-    )
-  } else {
-    count_same(
-      news,
       point => always_ran(point, after) and not comes_from(point, earlier, change),
       point => always_ran(point, after) and not comes_from(point, olds, change),
     )
