@@ -81,6 +81,8 @@ test "a refusal says what's wrong, and where" {
     == "@@ -7,1 +8,1 @@ in a.c is out of range, or doesn't fit the other hunks"
   expect "{BadChange.repeated_file(:after, "a.c")}"
     == "a.c is named twice as a file after the change"
+  move = Move { from: at("a.c", 0), to: at("b.c", 1), count: 1 }
+  expect "{BadChange.bad_move(move)}" == "the move from a.c:0 to b.c:1 has an impossible range"
   expect "{BadChange.line_not_free(:before, at("a.c", 5))}"
     == "a.c:5, before the change, is in a move but isn't a changed line, or is in two moves"
 }

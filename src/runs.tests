@@ -52,3 +52,8 @@ test "a bad line or count is refused, and leaves no report behind" {
   expect run.add_branch("a.c", 1, 0, -1) fails :negative(_, -1)
   expect not run.has_report("a.c")
 }
+
+test "a refusal says what's wrong, and where" {
+  expect "{BadCount.no_such_line("a.c", 0)}" == "a.c can't have a line 0"
+  expect "{BadCount.negative(first_line, -2)}" == "a.c:1 can't have run -2 times"
+}
