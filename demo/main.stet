@@ -46,5 +46,5 @@ fn main() {
 
   change = Change.new([:edited("cart.c", hunks), :added("tax.c")], [move])
   report = coverage.compare(change, [run_before(1), run_before(1)], [run_after(0), run_after(1)])
-  Console.print(report.summary().trim_end())
+  Console.print(report.summary())
 }

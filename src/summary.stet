@@ -3,8 +3,8 @@
 part of report
 
 pub fn Report.summary(self) -> Text {
-  sections = [
-    @verdict().headline() + "\n",
+  sections: List<Text> = [
+    @verdict().headline(),
     @findings("Untested additions", entry => entry.category is :added_untested),
     @findings("Indirect losses", entry => entry.category is :lost),
     @findings("Newly measured, and untested", entry => entry.category is :included_untested),
@@ -18,7 +18,7 @@ pub fn Report.summary(self) -> Text {
     breakdown_section("Branches", @branches),
   ]
 
-  sections.filter(text => not text.is_empty()).join("\n")
+  sections.filter(text => not text.is_empty()).join("\n\n")
 }
 
 table Verdict.headline(self) -> Str {
@@ -29,7 +29,7 @@ table Verdict.headline(self) -> Str {
 
 // A section with no rows is left out.
 fn section(title: Str, rows: [Text]) -> Text {
-  if rows.is_empty() { "" } else { "{title}\n  {rows.join("\n  ")}\n" }
+  if rows.is_empty() { "" } else { "{title}\n  {rows.join("\n  ")}" }
 }
 
 fn Report.findings(self, title: Str, is_wanted: fn(Entry) -> Bool) -> Text {

@@ -44,7 +44,6 @@ test "a summary lists each kind of finding, and explains the total" {
       after: 0 covered, 1 untested
        0  added, untested (1)
        0  in all
-
     """
 }
 
@@ -74,11 +73,10 @@ test "a summary says which runs lack a report" {
       b.c: no runs before the change
       a.c: not in run 2 after the change
       b.c: not in runs 1, 2 after the change
-
     """
 }
 
 test "a summary of nothing is one line" {
   expect compare(Change.new([]), [Run.new()], [Run.new()]).summary()
-    == "No untested additions or indirect losses.\n"
+    == "No untested additions or indirect losses."
 }
