@@ -11,3 +11,9 @@ test "every pair of coverages has its category" {
     "unknown unknown unknown unknown_to_covered unknown unknown",
   ]
 }
+
+test "only the categories that say so are flaky or unknown" {
+  category = each(Category.all)
+  expect category.is_flaky() == category.name.contains("flaky")
+  expect category.is_unknown() == category.name.contains("unknown")
+}
