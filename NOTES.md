@@ -12,3 +12,16 @@
 4. A line whose coverage varies between identical runs is set aside, and is never blamed on the change.
 5. No untested new line and no lost line goes unreported.
 6. A line is only ever compared with itself, wherever the edit or a declared move has put it.
+
+## Other rules
+- A rewritten line is one removal and one addition, even if most of its text is the same.
+- One run that lacks a report on a file makes the whole file unknown on that side, whatever the other runs say.
+- An added line can be called untested with no earlier report, since it didn't exist then.
+- If a run reports on a file but leaves out a line that another run lists, it didn't cover that line.
+- With one run on a side, nothing there is flaky.
+- Flaky code, and untouched code that only one side lists, never change the verdict.
+- Hunks may come in any order. They're refused if they overlap, or if the untouched lines between them differ in number on the two sides.
+- A move is refused unless it takes removed lines to added ones, and no line may be in two moves. A copy is an addition.
+- A report on a file that can't be there, such as a deleted file after the change, is refused.
+- Lines are numbered from 1, up to 2^56, and a negative count is refused. A file's length isn't known, so a line past its end isn't noticed.
+- The summary counts runs from 1, and `MissingReport.runs` has indexes from 0. The summary doesn't list flaky code that the change removed.

@@ -1,2 +1,103 @@
 # coverage
-A Stet package that carries line and branch coverage across an edit, to show which new code is untested and which untouched code lost its tests.
+A Stet package that carries line and branch coverage across an edit, to show which new code is untested and which untouched code quietly lost its tests. Give it the changed line ranges and the execution counts of several runs before and after. It reads no files and runs nothing, so it works with any coverage tool.
+
+Add it to your project with `stet add PATH/TO/THIS/FOLDER review/coverage`.
+
+```stet
+import review/coverage { Change, Hunk, Run }
+
+// Each number is how often a line of cart.c ran.
+fn run_of(counts: [Int]) -> Run {
+  var run = Run.new()
+  for at, count in counts { run.add_line("cart.c", at + 1, count) }
+  run
+}
+
+fn main() -> u8 {
+  // Two lines were inserted after line 1, which `git diff -U0` shows as @@ -1,0 +2,2 @@.
+  hunk = Hunk { old_start: 1, old_count: 0, new_start: 2, new_count: 2 }
+  change = Change.new([:edited("cart.c", [hunk])])
+
+  before = [run_of([5, 5, 1]), run_of([5, 5, 2])]
+  after = [run_of([5, 5, 0, 0, 0]), run_of([5, 5, 0, 0, 1])]
+  report = coverage.compare(change, before, after)
+
+  Console.print(report.summary())
+  if report.verdict() is :clean { 0 } else { 1 }
+}
+```
+```text
+This change needs tests.
+
+Untested additions
+  cart.c:3
+
+Indirect losses
+  cart.c:4
+
+Set aside as flaky
+  cart.c:5
+
+Lines
+  before: 3 covered
+  after: 2 covered, 2 untested, 1 flaky
+  +1  added, covered (1)
+   0  added, untested (1)
+  -1  lost tests (1)
+   0  still covered (1)
+  -1  was covered, now flaky (1)
+  -1  in all
+```
+demo/main.stet is a larger example, with branches and a function that moves to another file.
+
+## What you give it
+**The change** is `Change.new(files, moves)`. A file that it doesn't name is untouched.
+- Each file is `:added(path)`, `:deleted(path)`, `:edited(path, hunks)` or `:renamed(old_path, new_path, hunks)`. Leave out files that your coverage tool never reports on, such as documents, or their reports will count as missing.
+- A `Hunk` is the four numbers of a header from `git diff -U0`, where a count that git leaves out is 1. Every line in a hunk counts as rewritten, so don't use a diff that has context lines.
+- A `Move { from, to, count }` says that some removed lines are the same code as some added ones, in any file. They're then compared like untouched lines.
+- `change.new_position(path, line)` and `change.old_position(path, line)` map a line to the other side.
+
+**A run** is one run of the whole test suite. Fill it with `add_line(path, line, count)` and `add_branch(path, line, branch, count)`.
+- Add the counts of 0 too, since a line that isn't listed is taken not to be code. Use `add_file(path)` for a file that was measured and has no code.
+- Add the shards of one run to the same Run. As separate Runs, they'd look flaky.
+- Number each branch within its line, and spell paths exactly as the change does.
+- If a run's report is missing, pass an empty `Run.new()` in its place.
+
+Input that contradicts itself is refused, with a `BadChange`, a `BadCount` or a `StaleReport` that says where.
+
+## What you get
+| Call | What it returns |
+|-|-|
+| `report.verdict()` | `:needs_tests` if there's an untested addition or an indirect loss. Otherwise `:inconclusive` if a report is missing, and else `:clean`. |
+| `report.untested_additions()` | The added lines and branches that no later run covered. |
+| `report.indirect_losses()` | The untouched or moved ones that every earlier run covered and no later run did. |
+| `report.missing_reports` | The files whose coverage is unknown, and the runs that lack them. |
+| `report.summary()` | All of that as text. |
+| `report.lines`, `report.branches` | A `Breakdown`, with `entries`, `entries_in(category)`, `count(category)`, `effect(category)`, `total(side, coverage)` and `net_change()`. |
+
+An `Entry` is one line or branch, with its category, and its position and coverage `before` and `after`. `entry.point()` is where it is now, or where it was if it's been removed. It counts as covered on a side only if every run there covered it. Each entry is in one category, which says what it did to the number that are covered:
+
+| The code | +1 | −1 | 0 |
+|-|-|-|-|
+| Was added | `added_covered` | | `added_untested` |
+| Was removed | | `removed_covered` | `removed_untested` |
+| Is untouched or moved | `gained` | `lost` | `still_covered`, `still_untested` |
+| Is untouched or moved, but only one side lists it | `included_covered` | `excluded_covered` | `included_untested`, `excluded_untested` |
+| Varies between runs on either side | `flaky_to_covered` | `covered_to_flaky` | `flaky` |
+| Lacks a report on either side | `unknown_to_covered` | `covered_to_unknown` | `unknown` |
+
+Where several rows fit, the lowest applies.
+
+A project with a million lines and half a million branches, run three times on each side, takes about 5 seconds and 1 GB, including the runs themselves.
+
+## What's proved
+These hold for lines and for branches, whenever `compare` returns a report. Most are stated in proved.stet.
+- The categories' effects add up exactly to the change in covered code, as counted in the runs themselves.
+- Code is called a loss only if every earlier run covered it and no later run did. All such code is reported, if every later run has a report on its file and at least one still lists it.
+- The untested additions are exactly the code with no old position that a later run lists and none covered, in files that every later run reported on.
+- Code whose file lacks a report is always in an unknown category. Code whose coverage varies is always in a flaky or an unknown one.
+- A change is never `:clean` if a file that it names lacks a report.
+- Following a line across the change and back leads to the same line, so no two lines share a position.
+- No number in the input can cause an overflow or an index out of range.
+
+The proofs take the `Change` as given. That its files and positions are those which your hunks and moves describe is only tested, against generated projects whose lines know their own history. Also only tested are which inputs are refused, the rest of the verdict and the list of missing reports, the order of entries, `is_moved` and the summary's text. That each entry has a side and a category is checked at run time.
