@@ -13,7 +13,7 @@ import ./src/breakdown { break_down }
 import ./src/categories
 import ./src/change as changes
 import ./src/hunks
-import ./src/missing { missing_reports }
+import ./src/missing { is_stale, lists_the_missing, missing_reports }
 import ./src/pairing
 import ./src/report
 import ./src/runs
@@ -55,9 +55,18 @@ pub fn compare(change: Change, before: [Run], after: [Run]) -> Report fails Stal
     }
   }
 
-  claim if succeeds and result.missing_reports.is_empty() {
-    (every path in change.paths(:before) { runs.is_reported(path, before) })
-      and every path in change.paths(:after) { runs.is_reported(path, after) }
+  claim if succeeds {
+    lists_the_missing(result.missing_reports, change, :before, before, after)
+      and lists_the_missing(result.missing_reports, change, :after, after, before)
+  }
+
+  // Nothing is refused but a report on a file that isn't there.
+  claim fails == any path: Text {
+    is_stale(change, :before, path, before) or is_stale(change, :after, path, after)
+  }
+
+  claim if fails stale {
+    is_stale(change, stale.side, stale.path, if stale.side is :before { before } else { after })
   }
 
   missing_before = missing_reports(change, :before, before, after)

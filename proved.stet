@@ -1,6 +1,7 @@
 // The package's rules, as laws about what `compare` returns. Users can't import this file.
 
 import ./coverage { Category, Change, Entry, Measure, Point, Report, Run, Side, compare }
+import ./src/missing { is_missing }
 import ./src/pairing { carried_back, covered_count }
 import ./src/runs as counts { always_ran, is_reported, listed_points, never_ran, varies }
 
@@ -123,5 +124,20 @@ pub proof fn silence_is_not_clean(change: Change, before: [Run], after: [Run]) {
   claim if compare(change, before, after) returns report and report.verdict() == :clean {
     (every path in change.paths(:before) { is_reported(path, before) })
       and every path in change.paths(:after) { is_reported(path, after) }
+  }
+}
+
+// Nor because a file that one run reported on is left out of another, even if it's untouched.
+pub proof fn a_vanished_report_is_not_clean(
+  change: Change,
+  before: [Run],
+  after: [Run],
+  path: Text,
+) {
+  require not change.paths(:before).has(path), not change.paths(:after).has(path)
+  require (any run in before { run.has_report(path) }) or any run in after { run.has_report(path) }
+
+  claim if compare(change, before, after) returns report and report.verdict() == :clean {
+    is_reported(path, before) and is_reported(path, after)
   }
 }

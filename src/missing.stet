@@ -25,14 +25,44 @@ pub fn missing_reports(
   runs: [Run],
   other_runs: [Run],
 ) -> List<MissingReport> fails StaleReport {
-  claim fails == any path in reported_paths(runs) { not change.can_have(side, path) }
-  claim if succeeds {
-    every missing in result { missing.side == side and not is_reported(missing.path, runs) }
+  claim fails == any path: Text { is_stale(change, side, path, runs) }
+  claim if fails stale {
+    stale.side == side and is_stale(change, side, stale.path, runs)
   }
 
   claim if succeeds {
-    every path in change.paths(side) {
-      is_reported(path, runs) or any missing in result { missing.path == path }
+    (every missing in result { missing.side == side })
+      and lists_the_missing(result, change, side, runs, other_runs)
+  }
+
+  paths = expected_paths(change, side, runs, other_runs).keys().sorted()
+  prove every path: Text {
+    paths.has(path) == is_expected(change, side, path, runs, other_runs)
+  }
+
+  found = paths.filter_map(path => missing_report(side, path, runs))
+  prove every missing in found {
+    missing.side == side and paths.has(missing.path) and not is_reported(missing.path, runs)
+  }
+
+  prove every missing in found { missing.names_its_runs(runs) }
+  prove every path in paths {
+    is_reported(path, runs) or any missing in found { missing.path == path }
+  }
+
+  found
+}
+
+fn expected_paths(change: Change, side: Side, runs: [Run], other_runs: [Run]) -> Set<Text>
+    fails StaleReport {
+  claim fails == any path: Text { is_stale(change, side, path, runs) }
+  claim if fails stale {
+    stale.side == side and is_stale(change, side, stale.path, runs)
+  }
+
+  claim if succeeds {
+    every path: Text {
+      result.has(path) == is_expected(change, side, path, runs, other_runs)
     }
   }
 
@@ -41,16 +71,83 @@ pub fn missing_reports(
     if not change.can_have(side, path) { fail StaleReport { side, path } }
   }
 
-  expected.add_all(reported_paths(other_runs).filter(path => change.can_have(side, path)))
+  prove every path: Text {
+    change.can_have(side, path) == not is_absent(change, side, path)
+  }
+
+  prove every path: Text {
+    expected.has(path) == (is_mentioned(path, runs) and not is_absent(change, side, path))
+  }
+
+  expected.extend(reported_paths(other_runs).keys().filter(path => change.can_have(side, path)))
   expected.extend(change.paths(side))
-  expected.keys().sorted().filter_map(path => missing_report(side, path, runs))
+  expected
 }
 
 fn missing_report(side: Side, path: Str, runs: [Run]) -> MissingReport? {
   claim (result is none) == is_reported(path, runs)
-  claim if result is some(missing) { missing.side == side and missing.path == path }
+  claim if result is some(missing) {
+    missing.side == side and missing.path == path and missing.names_its_runs(runs)
+  }
 
   if not runs.is_empty() and runs.all(run => run.has_report(path)) { return none }
   indexes = List.filled_by(runs.size, at => Size(at))
   MissingReport { side, path, runs: indexes.filter(at => not runs[at].has_report(path)) }
+}
+
+// The claims are written in terms of these definitions.
+
+spec fn is_mentioned(path: Str, runs: [Run]) -> Bool {
+  any run in runs { run.has_report(path) }
+}
+
+// A file isn't there on one side if the change only names it on the other.
+spec fn is_absent(change: Change, side: Side, path: Str) -> Bool {
+  change.paths(side.other()).has(path) and not change.paths(side).has(path)
+}
+
+pub spec fn is_stale(change: Change, side: Side, path: Str, runs: [Run]) -> Bool {
+  is_absent(change, side, path) and is_mentioned(path, runs)
+}
+
+// The file is known to be there, since the change names it or a run on either side reports on it.
+spec fn is_expected(change: Change, side: Side, path: Str, runs: [Run], other_runs: [Run]) -> Bool {
+  (change.paths(side).has(path) or is_mentioned(path, runs) or is_mentioned(path, other_runs))
+    and not is_absent(change, side, path)
+}
+
+pub spec fn is_missing(
+  change: Change,
+  side: Side,
+  path: Str,
+  runs: [Run],
+  other_runs: [Run],
+) -> Bool {
+  is_expected(change, side, path, runs, other_runs) and not is_reported(path, runs)
+}
+
+spec fn MissingReport.names_its_runs(self, runs: [Run]) -> Bool {
+  every at: Size {
+    @runs.has(at) == (at < runs.size and not runs[at].has_report(@path))
+  }
+}
+
+// The list has all of one side's missing reports, and no others for that side.
+pub spec fn lists_the_missing(
+  list: [MissingReport],
+  change: Change,
+  side: Side,
+  runs: [Run],
+  other_runs: [Run],
+) -> Bool {
+  (every missing in list {
+    if missing.side == side {
+      is_missing(change, side, missing.path, runs, other_runs) and missing.names_its_runs(runs)
+    }
+  })
+    and every path: Text {
+      if is_missing(change, side, path, runs, other_runs) {
+        any missing in list { missing.side == side and missing.path == path }
+      }
+    }
 }
