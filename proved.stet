@@ -119,6 +119,69 @@ pub proof fn doubt_is_never_a_finding(
   }
 }
 
+spec fn is_loss(change: Change, before: [Run], after: [Run], was: Point, now: Point) -> Bool {
+  becomes(change, was, now) and always_ran(was, before) and never_ran(now, after)
+}
+
+spec fn is_untested_addition(change: Change, after: [Run], point: Point) -> Bool {
+  change.old_position(point.path, point.line) is none and never_ran(point, after)
+}
+
+// A change needs tests exactly when the runs show a loss or an untested addition, whatever reports
+// are missing.
+pub proof fn findings_decide_the_verdict(change: Change, before: [Run], after: [Run]) {
+  claim if compare(change, before, after) returns report {
+    (report.verdict() == :needs_tests)
+      == ((any was: Point {
+        any now: Point { is_loss(change, before, after, was, now) }
+      }) or any point: Point { is_untested_addition(change, after, point) })
+  }
+
+  if compare(change, before, after) returns report {
+    prove every was: Point {
+      every now: Point {
+        if is_loss(change, before, after, was, now) { report.verdict() == :needs_tests }
+      }
+    } by {
+      every_loss_is_reported(change, before, after, was, now)
+    }
+
+    prove every point: Point {
+      if is_untested_addition(change, after, point) { report.verdict() == :needs_tests }
+    } by {
+      untested_additions_are_exact(change, before, after, point)
+    }
+
+    every_loss_is_real(change, before, after)
+    if report.indirect_losses().first() is some(entry) {
+      prove entry.before is some(was)
+        and entry.after is some(now)
+        and is_loss(change, before, after, was.point, now.point)
+    }
+
+    if report.untested_additions().first() is some(entry) {
+      untested_additions_are_exact(change, before, after, entry.point())
+      prove is_untested_addition(change, after, entry.point())
+    }
+  }
+}
+
+// Any other change is clean exactly when no report is missing.
+pub proof fn missing_reports_decide_the_rest(change: Change, before: [Run], after: [Run]) {
+  claim if compare(change, before, after) returns report and report.verdict() != :needs_tests {
+    (report.verdict() == :inconclusive) == any path: Text {
+      is_missing(change, :before, path, before, after)
+        or is_missing(change, :after, path, after, before)
+    }
+  }
+
+  if compare(change, before, after) returns report
+      and report.missing_reports.first() is some(missing) {
+    prove is_missing(change, :before, missing.path, before, after)
+      or is_missing(change, :after, missing.path, after, before)
+  }
+}
+
 // A change doesn't pass just because a file that it touched was never measured.
 pub proof fn silence_is_not_clean(change: Change, before: [Run], after: [Run]) {
   claim if compare(change, before, after) returns report and report.verdict() == :clean {
