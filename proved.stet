@@ -1,9 +1,71 @@
-// The package's rules, as laws about what `compare` returns. Users can't import this file.
+// The package's rules, as laws about `Change.new` and `compare`. Users can't import this file.
 
-import ./coverage { Category, Change, Entry, Measure, Point, Report, Run, Side, compare }
+import ./coverage {
+  Category, Change, Entry, FileChange, Hunk, Measure, Move, Point, Report, Run, Side, compare,
+}
+import ./src/diff_rules { destination, is_in_move, is_line, is_named, place_of }
 import ./src/missing { is_missing }
 import ./src/pairing { carried_back, covered_count }
 import ./src/runs as counts { always_ran, is_reported, listed_points, never_ran, varies }
+
+// A Change has just the files that the caller named, each on its own side.
+pub proof fn paths_are_the_files(files: [FileChange], moves: [Move], side: Side, path: Text) {
+  claim if Change.new(files, moves) returns change {
+    change.paths(side).has(path) == is_named(files, side, path)
+  }
+}
+
+// In both directions, a line goes where the caller's hunks, renames and moves put it.
+pub proof fn positions_follow_the_diff(files: [FileChange], moves: [Move], path: Text, line: Int) {
+  require is_line(line)
+
+  claim if Change.new(files, moves) returns change {
+    place_of(change.new_position(path, line)) == destination(files, moves, :before, path, line)
+      and place_of(change.old_position(path, line)) == destination(files, moves, :after, path, line)
+  }
+}
+
+// An author is never asked to test an "addition" in a file that they didn't touch.
+pub proof fn additions_are_in_named_files(
+  files: [FileChange],
+  moves: [Move],
+  before: [Run],
+  after: [Run],
+) {
+  claim if Change.new(files, moves) returns change
+      and compare(change, before, after) returns report {
+    every entry in report.untested_additions() { is_named(files, :after, entry.point().path) }
+  }
+}
+
+// An untested line in a hunk's `+` range can't get past the verdict, unless a move put it there.
+pub proof fn an_untested_hunk_needs_tests(
+  files: [FileChange],
+  moves: [Move],
+  before: [Run],
+  after: [Run],
+  hunks: List<Hunk>,
+  hunk: Hunk,
+  point: Point,
+) {
+  require files.has(:edited(point.path, hunks)), hunks.has(hunk), never_ran(point, after)
+  require hunk.new_start <= point.line < hunk.new_start + hunk.new_count
+  require every move in moves { not is_in_move(move, :after, point.path, point.line) }
+
+  claim if Change.new(files, moves) returns change
+      and compare(change, before, after) returns report {
+    report.verdict() == :needs_tests
+  }
+
+  prove is_line(point.line)
+
+  positions_follow_the_diff(files, moves, point.path, point.line)
+  if Change.new(files, moves) returns change {
+    prove destination(files, moves, :after, point.path, point.line) is none
+    prove is_untested_addition(change, after, point)
+    findings_decide_the_verdict(change, before, after)
+  }
+}
 
 // The categories' effects add up to the change in covered code, as counted in the runs themselves.
 pub proof fn gains_and_losses_add_up(

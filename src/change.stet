@@ -1,7 +1,13 @@
 // Maps the positions on one side of a change to those on the other.
 
+part proofs/change
+
 import ./blocks { Block, BlockIndex, Position }
-import ./hunks { Hunk, untouched_blocks }
+import ./diff_rules {
+  destination, have_distinct_paths, head_of, hunks_of, is_in_move, is_line, is_named, is_rewritten,
+  opposite, path_of, place_of,
+}
+import ./hunks { Hunk, is_untouched, reaches, spans, top_of, untouched_blocks }
 import ./runs { LineNumber }
 
 pub type Side = before | after
@@ -57,14 +63,54 @@ pub type Change { before: SideMap, after: SideMap }
   claim leads_to(@before, @after) and leads_to(@after, @before)
 
 pub fn Change.new(files: [FileChange], moves: [Move] = []) -> Change fails BadChange {
-  var blocks = files.flat_map(file => file.untouched_blocks())
-  blocks.append(moves.map(move => move.block()))
+  claim if succeeds { result.is_described_by(files, moves) }
+  claim if succeeds {
+    have_distinct_paths(files, :before) and have_distinct_paths(files, :after)
+  }
+
+  kept = kept_blocks(files)
+  moved = moved_blocks(moves)
+  spec all_kept = kept
+  spec all_moved = moved
+  change = Change.of_blocks(files, kept + moved)
+  proof blocks_give_the_description(change, files, moves, all_kept, all_moved)
+  change
+}
+
+fn Change.of_blocks(files: [FileChange], blocks: [Block]) -> Change fails BadChange {
+  claim if succeeds { result.is_made_of(files, blocks) }
+
   before = SideMap.new(:before, files, blocks)
   after = SideMap.new(:after, files, blocks.map(block => block.flipped()))
   Change { before, after }
 }
 
+fn kept_blocks(files: [FileChange]) -> List<Block> fails BadChange {
+  claim if succeeds { are_kept(result, files) }
+
+  var blocks = List<Block>()
+  for at, file in files {
+    invariant are_kept(blocks, files[..at])
+
+    more = file.untouched_blocks()
+    proof one_more_file(blocks, more, files, at)
+    blocks.append(more)
+  }
+
+  blocks
+}
+
+fn moved_blocks(moves: [Move]) -> List<Block> fails BadChange {
+  claim if succeeds { are_moved(result, moves) }
+
+  moves.map(move => move.block())
+}
+
 fn FileChange.untouched_blocks(self) -> List<Block> fails BadChange {
+  claim if succeeds {
+    (every block in result { is_kept(block, self) }) and fill(result, self)
+  }
+
   (old_path, new_path, hunks) = match self {
     :added(_) | :deleted(_) => return []
     :edited(path, hunks) => (path[..], path[..], hunks[..])
@@ -80,22 +126,42 @@ fn Move.block(self) -> Block fails BadChange {
 }
 
 fn SideMap.new(side: Side, files: [FileChange], blocks: [Block]) -> SideMap fails BadChange {
-  claim if succeeds { is_permutation(result.index.blocks, blocks) }
+  claim if succeeds {
+    have_distinct_paths(files, side) and is_permutation(result.index.blocks, blocks)
+  }
+
+  claim if succeeds {
+    every path: Text { result.paths.has(path) == is_named(files, side, path) }
+  }
+
   claim if succeeds {
     every block in blocks { result.paths.has(block.start.path) }
   }
 
-  var paths = Set<Text>()
-  for file in files {
-    if file.path(side) is some(path) and not paths.add(path) { fail :repeated_file(side, path) }
-  }
-
+  paths = paths_on(side, files)
   if blocks.first_where(block => not paths.has(block.start.path)) is some(stray) {
     fail :line_not_free(side, stray.start)
   }
 
   index = BlockIndex.new(blocks) catch e { fail :line_not_free(side, e.at) }
   SideMap { paths, index }
+}
+
+fn paths_on(side: Side, files: [FileChange]) -> Set<Text> fails BadChange {
+  claim succeeds == have_distinct_paths(files, side)
+  claim if succeeds {
+    every path: Text { result.has(path) == is_named(files, side, path) }
+  }
+
+  var paths = Set<Text>()
+  for at, file in files {
+    invariant have_distinct_paths(files[..at], side)
+    invariant every path: Text { paths.has(path) == is_named(files[..at], side, path) }
+
+    if file.path(side) is some(path) and not paths.add(path) { fail :repeated_file(side, path) }
+  }
+
+  paths
 }
 
 // Returns where an old line is after the change, or none if it was removed or rewritten.
@@ -133,6 +199,29 @@ fn Change.names(self, path: Str) -> Bool { @before.paths.has(path) or @after.pat
 
 fn Change.map(self, side: Side) -> read SideMap {
   if side is :before { @before } else { @after }
+}
+
+// Its paths, its positions and its moved lines are those that the files and the moves describe.
+pub spec fn Change.is_described_by(self, files: [FileChange], moves: [Move]) -> Bool {
+  every side: Side {
+    every path: Text {
+      @paths(side).has(path) == is_named(files, side, path) and every line: Int {
+        if is_line(line) { @maps_as_described(files, moves, side, path, line) }
+      }
+    }
+  }
+}
+
+spec fn Change.maps_as_described(
+  self,
+  files: [FileChange],
+  moves: [Move],
+  side: Side,
+  path: Text,
+  line: Int,
+) -> Bool {
+  place_of(@counterpart(side, path, line)) == destination(files, moves, side, path, line)
+    and @is_moved(side, path, line) == any move in moves { is_in_move(move, side, path, line) }
 }
 
 spec fn leads_to(here: SideMap, there: SideMap) -> Bool {

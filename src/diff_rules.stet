@@ -1,8 +1,15 @@
-// What a caller's hunks mean, in the terms that the claims use. These definitions share no code
-// with the package, and don't depend on the order of any list.
+// What a caller's files, hunks and moves mean, in the terms that the claims use. These definitions
+// call none of the package's code, so that one slip can't change both.
 
-import ./change { Side }
+import ./blocks { Position }
+import ./change { FileChange, Move, Side }
 import ./hunks { Hunk }
+
+pub spec fn is_line(line: Int) -> Bool { 1 <= line <= 1 << 56 }
+
+pub spec fn opposite(side: Side) -> Side {
+  if side is :before { :after } else { :before }
+}
 
 spec fn start_of(hunk: Hunk, side: Side) -> Int {
   if side is :before { hunk.old_start } else { hunk.new_start }
@@ -56,4 +63,72 @@ pub spec fn fit_together(hunks: [Hunk]) -> Bool {
     and every j in 0..hunks.size {
       every i in 0..j { is_above(hunks[i], hunks[j]) or is_above(hunks[j], hunks[i]) }
     }
+}
+
+pub spec fn path_of(file: FileChange, side: Side) -> Text? {
+  match file {
+    :added(path) => if side is :after { path } else { none }
+    :deleted(path) => if side is :before { path } else { none }
+    :edited(path, _) => path
+    :renamed(old_path, new_path, _) => if side is :before { old_path } else { new_path }
+  }
+}
+
+pub spec fn hunks_of(file: FileChange) -> [Hunk] {
+  match file {
+    :added(_) | :deleted(_) => []
+    :edited(_, hunks) | :renamed(_, _, hunks) => hunks
+  }
+}
+
+pub spec fn is_named(files: [FileChange], side: Side, path: Str) -> Bool {
+  any file in files { path_of(file, side) == path }
+}
+
+pub spec fn have_distinct_paths(files: [FileChange], side: Side) -> Bool {
+  every j, later in files {
+    every i in 0..j {
+      path_of(later, side) is none or path_of(files[i], side) != path_of(later, side)
+    }
+  }
+}
+
+pub spec fn head_of(move: Move, side: Side) -> Position {
+  if side is :before { move.from } else { move.to }
+}
+
+pub spec fn is_in_move(move: Move, side: Side, path: Str, line: Int) -> Bool {
+  head = head_of(move, side)
+  head.path == path and head.line <= line < head.line + move.count
+}
+
+// A Position whose line may be of any size.
+pub spec data Place { path: Text, line: Int }
+
+pub spec fn place_of(position: Position?) -> Place? {
+  if position is some(at) { Place { path: at.path, line: at.line } } else { none }
+}
+
+// Where a line on one side of a change is on the other, or none if it was removed or added.
+pub spec fn destination(
+  files: [FileChange],
+  moves: [Move],
+  side: Side,
+  path: Text,
+  line: Int,
+) -> Place? {
+  if moves.first_where(move => is_in_move(move, side, path, line)) is some(move) {
+    target = head_of(move, opposite(side))
+    return Place { path: target.path, line: target.line + line - head_of(move, side).line }
+  }
+
+  if not is_named(files, :before, path) and not is_named(files, :after, path) {
+    return Place { path, line }
+  }
+
+  file = files.first_where(file => path_of(file, side) == path) else return none
+  other_path = path_of(file, opposite(side)) else return none
+  if is_rewritten(hunks_of(file), side, line) { return none }
+  shift = growth_above(hunks_of(file), side, line)
+  Place { path: other_path, line: if side is :before { line + shift } else { line - shift } }
 }

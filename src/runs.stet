@@ -29,6 +29,9 @@ type FileReport = Map<(Int, Int?), Bool>
 // The report of one run of the whole test suite. A file that it says nothing of has unknown
 // coverage, so an empty Run stands for a run whose report is missing.
 pub type Run { files: Map<Text, FileReport> }
+  claim every _, file in @files {
+    every key, _ in file { 1 <= key.0 <= 1 << 56 }
+  }
 
 pub fn Run.new() -> Run {
   claim every path: Text { not result.has_report(path) }
