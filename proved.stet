@@ -3,10 +3,37 @@
 import ./coverage {
   Category, Change, Entry, FileChange, Hunk, Measure, Move, Point, Report, Run, Side, compare,
 }
-import ./src/diff_rules { destination, is_in_move, is_line, is_named, place_of }
+import ./src/diff_rules {
+  destination, is_consistent, opposite, is_in_move, is_line, is_named, place_of,
+}
 import ./src/missing { is_missing }
 import ./src/pairing { carried_back, covered_count }
 import ./src/runs as counts { always_ran, is_reported, listed_points, never_ran, varies }
+
+// A change is refused only if it contradicts itself, and runs only if one reports on a file that
+// the change has only on the other side. So the laws below can't be kept by refusing everything.
+pub proof fn valid_input_is_accepted(
+  files: [FileChange],
+  moves: [Move],
+  before: [Run],
+  after: [Run],
+) {
+  claim (Change.new(files, moves) succeeds) == is_consistent(files, moves)
+  claim if Change.new(files, moves) returns change {
+    (compare(change, before, after) succeeds)
+      == (are_of_side(before, files, :before) and are_of_side(after, files, :after))
+  }
+}
+
+spec fn are_of_side(runs: [Run], files: [FileChange], side: Side) -> Bool {
+  every run in runs {
+    every path: Text {
+      if run.has_report(path) and is_named(files, opposite(side), path) {
+        is_named(files, side, path)
+      }
+    }
+  }
+}
 
 // A Change has just the files that the caller named, each on its own side.
 pub proof fn paths_are_the_files(files: [FileChange], moves: [Move], side: Side, path: Text) {

@@ -30,9 +30,12 @@ pub type BlockIndex { pub readonly blocks: List<Block> }
   claim are_apart(@blocks)
 
 pub fn BlockIndex.new(blocks: [Block]) -> BlockIndex fails Overlap {
+  claim succeeds == are_disjoint(blocks)
   claim if succeeds { is_permutation(result.blocks, blocks) }
 
   sorted = blocks.sorted_by(block => (block.start.path[..], block.start.line))
+  proof permutation_all_pairs(sorted, blocks, (a, b) => not overlap(a, b))
+  prove are_disjoint(sorted) == are_disjoint(blocks)
   for at, block in sorted {
     invariant are_apart(sorted[..at])
 
@@ -59,5 +62,17 @@ pub fn BlockIndex.find(self, path: Str, line: Int) -> read Block? {
 spec fn are_apart(blocks: [Block]) -> Bool {
   every j, later in blocks {
     every i in 0..j { blocks[i].ends_before(later.start.path, later.start.line) }
+  }
+}
+
+pub spec fn overlap(a: Block, b: Block) -> Bool {
+  a.start.path == b.start.path
+    and a.start.line < b.start.line + b.size
+    and b.start.line < a.start.line + a.size
+}
+
+pub spec fn are_disjoint(blocks: [Block]) -> Bool {
+  every j, later in blocks {
+    every i in 0..j { not overlap(blocks[i], later) }
   }
 }

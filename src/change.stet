@@ -2,10 +2,11 @@
 
 part proofs/change
 
-import ./blocks { Block, BlockIndex, Position }
+import ./blocks { Block, BlockIndex, Position, are_disjoint, overlap }
 import ./diff_rules {
-  destination, have_distinct_paths, head_of, hunks_of, is_in_move, is_line, is_named, is_rewritten,
-  opposite, path_of, place_of,
+  destination, fit_together, has_a_range, is_changed, is_consistent, is_unambiguous, share_no_line,
+  takes_changed_lines, have_distinct_paths, head_of, hunks_of, is_in_move, is_line, is_named,
+  is_rewritten, opposite, path_of, place_of,
 }
 import ./hunks { Hunk, is_untouched, reaches, spans, top_of, untouched_blocks }
 import ./runs { LineNumber }
@@ -63,13 +64,13 @@ pub type Change { before: SideMap, after: SideMap }
   claim leads_to(@before, @after) and leads_to(@after, @before)
 
 pub fn Change.new(files: [FileChange], moves: [Move] = []) -> Change fails BadChange {
+  claim succeeds == is_consistent(files, moves)
   claim if succeeds { result.is_described_by(files, moves) }
-  claim if succeeds {
-    have_distinct_paths(files, :before) and have_distinct_paths(files, :after)
-  }
 
   kept = kept_blocks(files)
   moved = moved_blocks(moves)
+  proof blocks_fit_if_unambiguous(files, moves, kept, moved, :before)
+  proof blocks_fit_if_unambiguous(files, moves, kept, moved, :after)
   spec all_kept = kept
   spec all_moved = moved
   change = Change.of_blocks(files, kept + moved)
@@ -78,6 +79,7 @@ pub fn Change.new(files: [FileChange], moves: [Move] = []) -> Change fails BadCh
 }
 
 fn Change.of_blocks(files: [FileChange], blocks: [Block]) -> Change fails BadChange {
+  claim succeeds == (fit_on(:before, files, blocks) and fit_on(:after, files, blocks))
   claim if succeeds { result.is_made_of(files, blocks) }
 
   before = SideMap.new(:before, files, blocks)
@@ -86,10 +88,12 @@ fn Change.of_blocks(files: [FileChange], blocks: [Block]) -> Change fails BadCha
 }
 
 fn kept_blocks(files: [FileChange]) -> List<Block> fails BadChange {
+  claim succeeds == every file in files { fit_together(hunks_of(file)) }
   claim if succeeds { are_kept(result, files) }
 
   var blocks = List<Block>()
   for at, file in files {
+    invariant every done in files[..at] { fit_together(hunks_of(done)) }
     invariant are_kept(blocks, files[..at])
 
     more = file.untouched_blocks()
@@ -101,12 +105,18 @@ fn kept_blocks(files: [FileChange]) -> List<Block> fails BadChange {
 }
 
 fn moved_blocks(moves: [Move]) -> List<Block> fails BadChange {
+  claim succeeds == every move in moves { has_a_range(move) }
   claim if succeeds { are_moved(result, moves) }
 
   moves.map(move => move.block())
 }
 
 fn FileChange.untouched_blocks(self) -> List<Block> fails BadChange {
+  claim succeeds == fit_together(hunks_of(self))
+  claim if succeeds {
+    are_disjoint_on(:before, result) and are_disjoint_on(:after, result)
+  }
+
   claim if succeeds {
     (every block in result { is_kept(block, self) }) and fill(result, self)
   }
@@ -126,10 +136,11 @@ fn Move.block(self) -> Block fails BadChange {
 }
 
 fn SideMap.new(side: Side, files: [FileChange], blocks: [Block]) -> SideMap fails BadChange {
-  claim if succeeds {
-    have_distinct_paths(files, side) and is_permutation(result.index.blocks, blocks)
-  }
-
+  claim succeeds
+    == (have_distinct_paths(files, side)
+      and are_disjoint(blocks)
+      and every block in blocks { is_named(files, side, block.start.path) })
+  claim if succeeds { is_permutation(result.index.blocks, blocks) }
   claim if succeeds {
     every path: Text { result.paths.has(path) == is_named(files, side, path) }
   }

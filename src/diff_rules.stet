@@ -102,6 +102,49 @@ pub spec fn is_in_move(move: Move, side: Side, path: Str, line: Int) -> Bool {
   head.path == path and head.line <= line < head.line + move.count
 }
 
+// The line is in a file that's only on this side, or else in one of its file's hunks.
+pub spec fn is_changed(files: [FileChange], side: Side, path: Str, line: Int) -> Bool {
+  any file in files {
+    path_of(file, side) == path
+      and (path_of(file, opposite(side)) is none or is_rewritten(hunks_of(file), side, line))
+  }
+}
+
+pub spec fn has_a_range(move: Move) -> Bool {
+  is_line(move.from.line) and is_line(move.to.line) and is_line(move.count)
+}
+
+pub spec fn takes_changed_lines(move: Move, files: [FileChange], side: Side) -> Bool {
+  path = head_of(move, side).path
+  every line: Int {
+    if is_in_move(move, side, path, line) { is_changed(files, side, path, line) }
+  }
+}
+
+pub spec fn share_no_line(moves: [Move], side: Side) -> Bool {
+  every j, move in moves {
+    every i, other in moves {
+      i == j or not is_in_move(other, side, head_of(move, side).path, head_of(move, side).line)
+    }
+  }
+}
+
+// On one side, no file is named twice, and each moved line is a changed one that's in no other
+// move.
+pub spec fn is_unambiguous(files: [FileChange], moves: [Move], side: Side) -> Bool {
+  have_distinct_paths(files, side)
+    and share_no_line(moves, side)
+    and every move in moves { takes_changed_lines(move, files, side) }
+}
+
+// Nothing in the change contradicts anything else.
+pub spec fn is_consistent(files: [FileChange], moves: [Move]) -> Bool {
+  (every file in files { fit_together(hunks_of(file)) })
+    and (every move in moves { has_a_range(move) })
+    and is_unambiguous(files, moves, :before)
+    and is_unambiguous(files, moves, :after)
+}
+
 // A Position whose line may be of any size.
 pub spec data Place { path: Text, line: Int }
 

@@ -25,10 +25,28 @@ spec fn fill(blocks: [Block], file: FileChange) -> Bool {
   }
 }
 
+spec fn are_disjoint_on(side: Side, blocks: [Block]) -> Bool {
+  every j, later in blocks {
+    every i in 0..j {
+      not overlap(seen_from(blocks[i], side), seen_from(later, side))
+    }
+  }
+}
+
+spec fn fit_on(side: Side, files: [FileChange], blocks: [Block]) -> Bool {
+  have_distinct_paths(files, side)
+    and are_disjoint_on(side, blocks)
+    and every block in blocks { is_named(files, side, top_of(block, side).path) }
+}
+
 spec fn are_kept(blocks: [Block], files: [FileChange]) -> Bool {
   (every block in blocks {
     any file in files { is_kept(block, file) }
-  }) and every file in files { fill(blocks, file) }
+  })
+    and (every file in files { fill(blocks, file) })
+    and every side: Side {
+      if have_distinct_paths(files, side) { are_disjoint_on(side, blocks) }
+    }
 }
 
 spec fn are_moved(blocks: [Block], moves: [Move]) -> Bool {
@@ -43,8 +61,18 @@ spec fn are_moved(blocks: [Block], moves: [Move]) -> Bool {
 proof fn one_more_file(blocks: [Block], more: [Block], files: [FileChange], at: Int) {
   require 0 <= at < files.size, are_kept(blocks, files[..at])
   require fill(more, files[at]), every block in more { is_kept(block, files[at]) }
+  require are_disjoint_on(:before, more), are_disjoint_on(:after, more)
 
   claim are_kept(blocks + more, files[..at + 1])
+
+  // Blocks of different files have different paths, so they can't overlap.
+  prove every side: Side {
+    if have_distinct_paths(files[..at + 1], side) { are_disjoint_on(side, blocks + more) }
+  } by {
+    prove have_distinct_paths(files[..at], side)
+    prove every block in more { path_of(files[at], side) == top_of(block, side).path }
+    prove every block in blocks { path_of(files[at], side) != top_of(block, side).path }
+  }
 }
 
 spec fn seen_from(block: Block, side: Side) -> Block {
@@ -115,4 +143,64 @@ proof fn blocks_give_the_description(
   } by {
     line_maps_as_described(change, files, moves, kept, moved, side, path, line)
   }
+}
+
+// The block's file is named, and it overlaps no kept block.
+spec fn is_free(block: Block, files: [FileChange], kept: [Block], side: Side) -> Bool {
+  is_named(files, side, top_of(block, side).path)
+    and every other in kept { not overlap(seen_from(other, side), seen_from(block, side)) }
+}
+
+proof fn move_is_free(files: [FileChange], kept: [Block], move: Move, block: Block, side: Side) {
+  require are_kept(kept, files), have_distinct_paths(files, side), has_a_range(move)
+  require top_of(block, side) == head_of(move, side), block.size == move.count
+
+  claim takes_changed_lines(move, files, side) == is_free(block, files, kept, side)
+
+  head = head_of(move, side)
+  if takes_changed_lines(move, files, side) {
+    prove is_changed(files, side, head.path, head.line)
+    prove every other in kept { not overlap(seen_from(other, side), seen_from(block, side)) } by {
+      line = max(head.line, top_of(other, side).line)
+      if overlap(seen_from(other, side), seen_from(block, side)) {
+        prove spans(other, side, line) and is_changed(files, side, head.path, line)
+      }
+    }
+  } else if is_free(block, files, kept, side)
+      and files.first_where(file => path_of(file, side) == head.path) is some(owner) {
+    prove fill(kept, owner)
+    prove every line: Int {
+      if is_in_move(move, side, head.path, line) { is_changed(files, side, head.path, line) }
+    } by {
+      prove every other in kept {
+        not (top_of(other, side).path == head.path and reaches(other, side, line))
+      }
+    }
+  }
+}
+
+proof fn blocks_fit_if_unambiguous(
+  files: [FileChange],
+  moves: [Move],
+  kept: [Block],
+  moved: [Block],
+  side: Side,
+) {
+  require are_kept(kept, files), are_moved(moved, moves), every move in moves { has_a_range(move) }
+
+  claim fit_on(side, files, kept + moved) == is_unambiguous(files, moves, side)
+
+  if not have_distinct_paths(files, side) { return }
+  prove every at in 0..moves.size {
+    takes_changed_lines(moves[at], files, side) == is_free(moved[at], files, kept, side)
+  } by {
+    move_is_free(files, kept, moves[at], moved[at], side)
+  }
+
+  prove share_no_line(moves, side) == are_disjoint_on(side, moved)
+  prove fit_on(side, files, kept)
+  prove every at, block in moved { (kept + moved)[kept.size + at] == block }
+  prove every at, block in kept { (kept + moved)[at] == block }
+  prove fit_on(side, files, kept + moved)
+    == (are_disjoint_on(side, moved) and every block in moved { is_free(block, files, kept, side) })
 }
