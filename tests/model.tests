@@ -2,21 +2,15 @@
 // hunks and the counts, and checks that it works the same history out.
 
 import coverage {
-  Category, Change, Entry, FileChange, Hunk, Move, Point, Position, Run, Side, compare,
+  Category, Change, FileChange, Hunk, MissingReport, Move, Point, Position, Report, Run, Side,
+  compare,
 }
 
-// One file keeps its name, one is renamed, one is added, one is deleted and one is left alone.
-table File  | old_path: Str | new_path: Str {
-  edited    | "edited.c"    | "edited.c"
-  renamed   | "old_name.c"  | "new_name.c"
-  added     | ""            | "added.c"
-  deleted   | "deleted.c"   | ""
-  untouched | "untouched.c" | "untouched.c"
-}
+// What the change does to a file. One that `reuses` a path takes one that another file gave up.
+type Fate = untouched | edited | deleted | added(reuses: Bool) | renamed(reuses: Bool)
+type File = Int where 0 <= it < 4
 
-fn File.path(self, side: Side) -> Str {
-  if side is :before { @old_path } else { @new_path }
-}
+const all_files: List<File> = [0, 1, 2, 3]
 
 // What the runs on one side say of a line or a branch: all the same, or each for itself.
 type Count = unlisted | zero | positive
@@ -38,12 +32,59 @@ type Row { file: File, edit_kind: Edit, before: [Counts; 3], after: [Counts; 3] 
 
 const branches: List<Int?> = [none, 0, 1]
 
-fn Row.is_on(self, side: Side) -> Bool {
-  match @file {
+type UpToThree = Int where 0 <= it <= 3
+
+// A run that has no report on one file, or on any.
+type Gap { side: Side, run: UpToThree, file: File? }
+
+// What's drawn. Each row comes with a number of repeats, so that neighbors are often alike.
+type Plan {
+  fates: [Fate; 4],
+  rows: List<(Row, UpToThree)>,
+  reverses_moves: Bool,
+  reverses_lists: Bool,
+  spare_runs: [[Bool; 3]; 2],
+  gaps: [Gap?; 3],
+}
+
+fn Plan.world(self) -> World {
+  var paths = List<(Text?, Text?)>()
+  var vacated = all_files.filter(file => @fates[file] is :deleted | :renamed(_))
+  for file, fate in @fates {
+    old_path = "old_{file}.c"
+    var new_path = "new_{file}.c"
+    if fate is :added(true) | :renamed(true)
+        and vacated.find_where(other => other != file) is some(at) {
+      new_path = "old_{vacated.remove(at)}.c"
+    }
+
+    paths.push(match fate {
+      :untouched | :edited => (old_path, old_path)
+      :deleted => (old_path, none)
+      :added(_) => (none, new_path)
+      :renamed(_) => (old_path, new_path)
+    })
+  }
+
+  World {
+    plan: self,
+    paths,
+    rows: @rows.flat_map(((row, repeats)) => List.filled(1 + repeats, row)),
+  }
+}
+
+type World { plan: Plan, paths: List<(Text?, Text?)>, rows: List<Row> }
+
+fn World.path(self, file: File, side: Side) -> Text? {
+  if side is :before { @paths[file].0 } else { @paths[file].1 }
+}
+
+fn World.is_on(self, row: Row, side: Side) -> Bool {
+  match @plan.fates[row.file] {
     :untouched => true
-    :added => side is :after
+    :added(_) => side is :after
     :deleted => side is :before
-    :edited | :renamed => match @edit_kind {
+    :edited | :renamed(_) => match row.edit_kind {
       :kept => true
       :removed | :moved_out => side is :before
       :added | :moved_in => side is :after
@@ -51,37 +92,42 @@ fn Row.is_on(self, side: Side) -> Bool {
   }
 }
 
-type RunCount = Int where 0 <= it <= 3
-type Gap { side: Side, run: RunCount, file: File }
-
-type World { rows: List<Row>, reverses_moves: Bool, spare_runs: [RunCount; 2], gap: Gap? }
-
-fn World.run_count(self, side: Side) -> Int { 3 - @spare_runs[Int(side)] }
+fn World.run_count(self, side: Side) -> Int {
+  @plan.spare_runs[Int(side)].count(is_spare => not is_spare)
+}
 
 fn World.has_report(self, side: Side, run: Int, file: File) -> Bool {
-  not (@gap is some(gap) and gap.side == side and gap.run == run and gap.file == file)
+  not @plan.gaps.any(
+    each => each is some(gap)
+      and gap.side == side
+      and gap.run == run
+      and (gap.file else file) == file
+  )
+}
+
+fn World.runs_without(self, side: Side, file: File) -> List<Size> {
+  List.filled_by(@run_count(side), run => Size(run)).filter(run => not @has_report(side, run, file))
 }
 
 fn World.is_known(self, side: Side, file: File) -> Bool {
-  runs = List.filled_by(@run_count(side), run => run)
-  runs.size > 0 and runs.all(run => @has_report(side, run, file))
+  @run_count(side) > 0 and @runs_without(side, file).is_empty()
 }
 
 fn World.position(self, at: Int, side: Side) -> Position {
   file = @rows[at].file
   Position {
-    path: file.path(side),
-    line: @rows[..at + 1].count(row => row.file == file and row.is_on(side)),
+    path: @path(file, side) else panic("the row is on this side"),
+    line: @rows[..at + 1].count(row => row.file == file and @is_on(row, side)),
   }
 }
 
 // Returns the row that each line has before the change, and the one that it has after.
 fn World.histories(self) -> List<(Int?, Int?)> {
   all = List.filled_by(@rows.size, at => at)
-  var gone = all.filter(at => not @rows[at].is_on(:after))
-  var fresh = all.filter(at => not @rows[at].is_on(:before))
+  var gone = all.filter(at => not @is_on(@rows[at], :after))
+  var fresh = all.filter(at => not @is_on(@rows[at], :before))
   var targets = fresh.filter(at => @rows[at].edit_kind is :moved_in)
-  if not @reverses_moves { targets.reverse() }
+  if not @plan.reverses_moves { targets.reverse() }
 
   var histories = List<(Int?, Int?)>()
   for at in all {
@@ -102,9 +148,9 @@ fn World.histories(self) -> List<(Int?, Int?)> {
 fn World.hunks(self, file: File) -> List<Hunk> {
   var hunks = List<Hunk>(), old_lines = 0, new_lines = 0
   rows = @rows.filter(row => row.file == file)
-  for chunk in rows.chunks_by(row => row.is_on(:before) and row.is_on(:after)) {
-    old_count = chunk.count(row => row.is_on(:before))
-    new_count = chunk.count(row => row.is_on(:after))
+  for chunk in rows.chunks_by(row => @is_on(row, :before) and @is_on(row, :after)) {
+    old_count = chunk.count(row => @is_on(row, :before))
+    new_count = chunk.count(row => @is_on(row, :after))
     if old_count + new_count == chunk.size {
       old_start = old_lines + min(old_count, 1)
       hunks.push(Hunk { old_start, old_count, new_start: new_lines + min(new_count, 1), new_count })
@@ -114,10 +160,11 @@ fn World.hunks(self, file: File) -> List<Hunk> {
     new_lines += new_count
   }
 
+  if @plan.reverses_lists { hunks.reverse() }
   hunks
 }
 
-fn World.change(self) -> Change {
+fn World.moves(self) -> List<Move> {
   var moves = List<Move>()
   for (old_row, new_row) in @histories() {
     if old_row is some(source) and new_row is some(target) and source != target {
@@ -133,14 +180,24 @@ fn World.change(self) -> Change {
     }
   }
 
-  files: List<FileChange> = [
-    :edited("edited.c", @hunks(:edited)),
-    :renamed("old_name.c", "new_name.c", @hunks(:renamed)),
-    :added("added.c"),
-    :deleted("deleted.c"),
-  ]
+  if @plan.reverses_lists { moves.reverse() }
+  moves
+}
 
-  Change.new(files, moves)
+fn World.files(self) -> List<FileChange> {
+  var files = List<FileChange>()
+  for file in all_files {
+    if @plan.fates[file] is :untouched { continue }
+    files.push(match @paths[file] {
+      (some(was), some(now)) if was == now => :edited(now, @hunks(file))
+      (some(was), some(now)) => :renamed(was, now, @hunks(file))
+      (some(was), none) => :deleted(was)
+      (none, now) => :added(now else panic("each file is on some side"))
+    })
+  }
+
+  if @plan.reverses_lists { files.reverse() }
+  files
 }
 
 fn follows(position: Position, start: Position, count: Int) -> Bool {
@@ -150,12 +207,12 @@ fn follows(position: Position, start: Position, count: Int) -> Bool {
 fn World.runs(self, side: Side) -> List<Run> {
   List.filled_by(@run_count(side), number => {
     var run = Run.new()
-    for file in File.all {
-      if file.path(side) != "" and @has_report(side, number, file) { run.add_file(file.path(side)) }
+    for file in all_files {
+      if @path(file, side) is some(path) and @has_report(side, number, file) { run.add_file(path) }
     }
 
     for at, row in @rows {
-      if not row.is_on(side) or not @has_report(side, number, row.file) { continue }
+      if not @is_on(row, side) or not @has_report(side, number, row.file) { continue }
       position = @position(at, side)
       for part, branch in branches {
         count = @counts(at, side, part)[number]
@@ -244,7 +301,60 @@ fn World.point(self, at: Int?, side: Side, part: Int) -> Point? {
   Point { path: position.path, line: position.line, branch: branches[part] }
 }
 
-test "it agrees with a project whose lines know their own history" (world: World) {
+fn World.missing_reports(self) -> List<MissingReport> {
+  var missing = List<MissingReport>()
+  for file in all_files {
+    // Nothing tells the package of an untouched file that no run reports on.
+    is_heard_of = @plan.fates[file] is not :untouched
+      or Side.all.any(side => @runs_without(side, file).size < @run_count(side))
+    for side in Side.all {
+      if @path(file, side) is some(path) and is_heard_of and not @is_known(side, file) {
+        missing.push(MissingReport { side, path, runs: @runs_without(side, file) })
+      }
+    }
+  }
+
+  missing.sorted_by(each => (Int(each.side), each.path[..]))
+}
+
+fn World.report(self) -> Report {
+  compare(Change.new(@files(), @moves()), @runs(:before), @runs(:after))
+}
+
+test "it agrees with a project whose lines know their own history" (plan: Plan) {
+  expect_agreement(plan.world())
+}
+
+// Any plan may have these shapes, but too few do to leave it to chance.
+test "it agrees when files take each other's paths" (plan: Plan) {
+  shapes: List<[Fate; 4]> = [
+    [:renamed(true), :renamed(true), :edited, :untouched],  // Two files swap names.
+    [:renamed(false), :added(true), :edited, :untouched],  // A new one is where a renamed one was.
+    [:deleted, :renamed(true), :renamed(true), :added(true)],  // Each replaces the one before it.
+  ]
+
+  for fates in shapes {
+    world = Plan { ..plan, fates }.world()
+    expect world.path(1, :after) == world.path(0, :before)
+    expect_agreement(world)
+  }
+}
+
+test "it agrees when a run is empty, and the other side lacks a report too" (
+  plan: Plan,
+  file: File?,
+) {
+  for (side, other) in [(Side.before, Side.after), (:after, :before)] {
+    gaps: [Gap?; 3] = [
+      Gap { side, run: 0, file: none },
+      Gap { side: other, run: 0, file },
+      plan.gaps[2],
+    ]
+    expect_agreement(Plan { ..plan, gaps }.world())
+  }
+}
+
+fn expect_agreement(world: World) {
   var expected = Set<Outline>(), net_change = 0
   for (old_row, new_row) in world.histories() {
     is_moved = old_row is not none and new_row is not none and old_row != new_row
@@ -263,7 +373,7 @@ test "it agrees with a project whose lines know their own history" (world: World
     }
   }
 
-  report = compare(world.change(), world.runs(:before), world.runs(:after))
+  report = world.report()
   entries = report.lines.entries + report.branches.entries
   expect entries.size == expected.size
   expect Set.of(
@@ -275,19 +385,21 @@ test "it agrees with a project whose lines know their own history" (world: World
     category => report.lines.effect(category) + report.branches.effect(category)
   ) == net_change
 
-  var missing = Set<(Side, Text)>()
-  for side in Side.all {
-    for file in File.all {
-      // Nothing tells the package of an untouched file that no run reports on.
-      is_heard_of = file is not :untouched
-        or (world.runs(:before) + world.runs(:after)).any(run => run.has_report(file.new_path))
-      if file.path(side) != "" and is_heard_of and not world.is_known(side, file) {
-        missing.add((side, file.path(side)))
-      }
-    }
+  for breakdown in [report.lines, report.branches] {
+    expect breakdown.entries
+      .map(
+        entry => (
+          entry.point().path,
+          entry.point().line,
+          entry.after is not none,
+          entry.point().branch else 0,
+        )
+      )
+      .is_sorted()
   }
 
-  expect Set.of(report.missing_reports.map(each => (each.side, each.path))) == missing
+  missing = world.missing_reports()
+  expect report.missing_reports == missing
 
   has_finding = expected.any(outline => outline.2 is :lost | :added_untested)
   expect report.verdict()
