@@ -1,0 +1,243 @@
+// Draws a small project in which every line knows its own history, with the hunks, moves and counts
+// that a caller would pass for it.
+
+import coverage { Change, FileChange, Hunk, Move, Position, Report, Run, Side, compare }
+
+// What the change does to a file. One that `reuses` a path takes one that another file gave up.
+pub type Fate = untouched | edited | deleted | added(reuses: Bool) | renamed(reuses: Bool)
+pub type File = Int where 0 <= it < 4
+
+pub const all_files: List<File> = [0, 1, 2, 3]
+
+// What the runs on one side say of a line or a branch: all the same, or each for itself.
+pub type Count = unlisted | zero | positive
+pub type Counts = steady(Count) | steadily_covered | steadily_untested | mixed([Count; 3])
+
+fn Counts.in_run(self, run: Int) -> Count {
+  match self {
+    :steady(count) => count
+    :steadily_covered => :positive
+    :steadily_untested => :zero
+    :mixed(counts) => counts[run]
+  }
+}
+
+// A row of a diff. Each side has counts for the line, and then for two branches. The rows that are
+// moved out are paired in reverse order, or in order, with those that are moved in.
+pub type Edit = kept | removed | added | moved_out | moved_in
+pub data Row { file: File, edit_kind: Edit, before: [Counts; 3], after: [Counts; 3] }
+
+pub const branches: List<Int?> = [none, 0, 1]
+
+pub type UpToThree = Int where 0 <= it <= 3
+
+// A run that has no report on one file, or on any.
+pub data Gap { side: Side, run: UpToThree, file: File? }
+
+// What's drawn. Each row comes with a number of repeats, so that neighbors are often alike.
+pub data Plan {
+  fates: [Fate; 4],
+  rows: List<(Row, UpToThree)>,
+  reverses_moves: Bool,
+  reverses_lists: Bool,
+  spare_runs: [[Bool; 3]; 2],
+  gaps: [Gap?; 3],
+}
+
+pub fn Plan.world(self) -> World {
+  var paths = List<(Text?, Text?)>()
+  var vacated = all_files.filter(file => @fates[file] is :deleted | :renamed(_))
+  for file, fate in @fates {
+    old_path = "old_{file}.c"
+    var new_path = "new_{file}.c"
+    if fate is :added(true) | :renamed(true)
+        and vacated.find_where(other => other != file) is some(at) {
+      new_path = "old_{vacated.remove(at)}.c"
+    }
+
+    paths.push(match fate {
+      :untouched | :edited => (old_path, old_path)
+      :deleted => (old_path, none)
+      :added(_) => (none, new_path)
+      :renamed(_) => (old_path, new_path)
+    })
+  }
+
+  World {
+    plan: self,
+    paths,
+    rows: @rows.flat_map(((row, repeats)) => List.filled(1 + repeats, row)),
+  }
+}
+
+pub data World { plan: Plan, paths: List<(Text?, Text?)>, rows: List<Row> }
+
+pub fn World.path(self, file: File, side: Side) -> Text? {
+  if side is :before { @paths[file].0 } else { @paths[file].1 }
+}
+
+fn World.is_on(self, row: Row, side: Side) -> Bool {
+  match @plan.fates[row.file] {
+    :untouched => true
+    :added(_) => side is :after
+    :deleted => side is :before
+    :edited | :renamed(_) => match row.edit_kind {
+      :kept => true
+      :removed | :moved_out => side is :before
+      :added | :moved_in => side is :after
+    }
+  }
+}
+
+pub fn World.run_count(self, side: Side) -> Int {
+  @plan.spare_runs[Int(side)].count(is_spare => not is_spare)
+}
+
+fn World.has_report(self, side: Side, run: Int, file: File) -> Bool {
+  not @plan.gaps.any(
+    each => each is some(gap)
+      and gap.side == side
+      and gap.run == run
+      and (gap.file else file) == file
+  )
+}
+
+pub fn World.runs_without(self, side: Side, file: File) -> List<Size> {
+  List.filled_by(@run_count(side), run => Size(run)).filter(run => not @has_report(side, run, file))
+}
+
+pub fn World.is_known(self, side: Side, file: File) -> Bool {
+  @run_count(side) > 0 and @runs_without(side, file).is_empty()
+}
+
+pub fn World.position(self, at: Int, side: Side) -> Position {
+  file = @rows[at].file
+  Position {
+    path: @path(file, side) else panic("the row is on this side"),
+    line: @rows[..at + 1].count(row => row.file == file and @is_on(row, side)),
+  }
+}
+
+// Returns the row that each line has before the change, and the one that it has after.
+pub fn World.histories(self) -> List<(Int?, Int?)> {
+  all = List.filled_by(@rows.size, at => at)
+  var gone = all.filter(at => not @is_on(@rows[at], :after))
+  var fresh = all.filter(at => not @is_on(@rows[at], :before))
+  var targets = fresh.filter(at => @rows[at].edit_kind is :moved_in)
+  if not @plan.reverses_moves { targets.reverse() }
+
+  var histories = List<(Int?, Int?)>()
+  for at in all {
+    if not gone.has(at) and not fresh.has(at) { histories.push((at, at)) }
+  }
+
+  for at in gone {
+    target = if @rows[at].edit_kind is :moved_out { targets.pop() } else { none }
+    fresh.retain(other => other != target)
+    histories.push((at, target))
+  }
+
+  for at in fresh { histories.push((none, at)) }
+  histories
+}
+
+// Returns the hunks that git would write.
+fn World.hunks(self, file: File) -> List<Hunk> {
+  var hunks = List<Hunk>(), old_lines = 0, new_lines = 0
+  rows = @rows.filter(row => row.file == file)
+  for chunk in rows.chunks_by(row => @is_on(row, :before) and @is_on(row, :after)) {
+    old_count = chunk.count(row => @is_on(row, :before))
+    new_count = chunk.count(row => @is_on(row, :after))
+    if old_count + new_count == chunk.size {
+      old_start = old_lines + min(old_count, 1)
+      hunks.push(Hunk { old_start, old_count, new_start: new_lines + min(new_count, 1), new_count })
+    }
+
+    old_lines += old_count
+    new_lines += new_count
+  }
+
+  if @plan.reverses_lists { hunks.reverse() }
+  hunks
+}
+
+pub fn World.moves(self) -> List<Move> {
+  var moves = List<Move>()
+  for (old_row, new_row) in @histories() {
+    if old_row is some(source) and new_row is some(target) and source != target {
+      from = @position(source, :before)
+      to = @position(target, :after)
+      if edit moves.last() is some(last)
+          and follows(from, last.from, last.count)
+          and follows(to, last.to, last.count) {
+        last.count += 1
+      } else {
+        moves.push(Move { from, to, count: 1 })
+      }
+    }
+  }
+
+  if @plan.reverses_lists { moves.reverse() }
+  moves
+}
+
+pub fn World.files(self) -> List<FileChange> {
+  var files = List<FileChange>()
+  for file in all_files {
+    if @plan.fates[file] is :untouched { continue }
+    files.push(match @paths[file] {
+      (some(was), some(now)) if was == now => :edited(now, @hunks(file))
+      (some(was), some(now)) => :renamed(was, now, @hunks(file))
+      (some(was), none) => :deleted(was)
+      (none, now) => :added(now else panic("each file is on some side"))
+    })
+  }
+
+  if @plan.reverses_lists { files.reverse() }
+  files
+}
+
+fn follows(position: Position, start: Position, count: Int) -> Bool {
+  position.path == start.path and position.line == start.line + count
+}
+
+fn World.runs(self, side: Side) -> List<Run> {
+  List.filled_by(@run_count(side), number => {
+    var run = Run.new()
+    for file in all_files {
+      if @path(file, side) is some(path) and @has_report(side, number, file) { run.add_file(path) }
+    }
+
+    for at, row in @rows {
+      if not @is_on(row, side) or not @has_report(side, number, row.file) { continue }
+      position = @position(at, side)
+      for part, branch in branches {
+        count = @counts(at, side, part)[number]
+        if count is :unlisted { continue }
+        times = if count is :zero { 0 } else { 1 + number }
+        if branch is some(id) {
+          run.add_branch(position.path, position.line, id, times)
+        } else {
+          run.add_line(position.path, position.line, times)
+        }
+      }
+    }
+
+    run
+  })
+}
+
+// Returns what each run on a side says of a row's line or branch. It's empty if there's no row.
+pub fn World.counts(self, at: Int?, side: Side, part: Int) -> List<Count> {
+  row = @rows[at else return []]
+  counts = if side is :before { row.before[part] } else { row.after[part] }
+  List.filled_by(@run_count(side), run => if @has_report(side, run, row.file) {
+    counts.in_run(run)
+  } else {
+    :unlisted
+  })
+}
+
+pub fn World.report(self) -> Report {
+  compare(Change.new(@files(), @moves()), @runs(:before), @runs(:after))
+}
