@@ -201,7 +201,7 @@ fn follows(position: Position, start: Position, count: Int) -> Bool {
   position.path == start.path and position.line == start.line + count
 }
 
-fn World.runs(self, side: Side) -> List<Run> {
+pub fn World.runs(self, side: Side) -> List<Run> {
   List.filled_by(@run_count(side), number => {
     var run = Run.new()
     for file in all_files {
