@@ -4,7 +4,7 @@ import ./coverage {
   Category, Change, Entry, FileChange, Hunk, Measure, Move, Point, Report, Run, Side, compare,
 }
 import ./src/diff_rules {
-  destination, is_consistent, opposite, is_in_move, is_line, is_named, place_of,
+  Place, destination, is_consistent, opposite, is_in_move, is_line, is_named, place_of,
 }
 import ./src/missing { is_missing }
 import ./src/pairing { carried_back, covered_count }
@@ -50,6 +50,35 @@ pub proof fn positions_follow_the_diff(files: [FileChange], moves: [Move], path:
     place_of(change.new_position(path, line)) == destination(files, moves, :before, path, line)
       and place_of(change.old_position(path, line)) == destination(files, moves, :after, path, line)
   }
+}
+
+// Whatever its category, an entry pairs a line or a branch with itself, wherever the diff has put
+// it. It's marked as moved exactly when a move takes it.
+pub proof fn code_is_compared_with_itself(
+  files: [FileChange],
+  moves: [Move],
+  before: [Run],
+  after: [Run],
+  side: Side,
+  measure: Measure,
+) {
+  claim if Change.new(files, moves) returns change
+      and compare(change, before, after) returns report {
+    every entry in report.breakdown(measure).entries {
+      if entry.state(side)?.point is some(here) and is_line(here.line) {
+        is_at(
+          entry.state(opposite(side))?.point,
+          destination(files, moves, side, here.path, here.line),
+          here.branch,
+        ) and entry.is_moved == any move in moves { is_in_move(move, side, here.path, here.line) }
+      }
+    }
+  }
+}
+
+spec fn is_at(point: Point?, place: Place?, branch: Int?) -> Bool {
+  there = place else return point is none
+  point is some(at) and at.path == there.path and at.line == there.line and at.branch == branch
 }
 
 // An author is never asked to test an "addition" in a file that they didn't touch.

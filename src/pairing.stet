@@ -150,6 +150,11 @@ spec fn is_true_entry(entry: Entry, change: Change, before: [Run], after: [Run])
   is_true_state(entry.before, entry.after, :before, change, before)
     and is_true_state(entry.after, entry.before, :after, change, after)
     and categorize(entry.before?.coverage, entry.after?.coverage) == entry.category
+    and every side: Side {
+      if entry.state(side) is some(state) {
+        entry.is_moved == change.is_moved(side, state.point.path, state.point.line)
+      }
+    }
 }
 
 spec fn is_true_state(
