@@ -53,26 +53,21 @@ pub fn Run.add_file(edit self, path: Str) {
 // Records how often a line ran. Lines that never ran have to be added too, with a count of 0.
 // Counts for the same line add up, so the shards of one run can be added one after another.
 pub fn Run.add_line(edit self, path: Str, line: Int, count: Int) fails BadCount {
+  claim @has_recorded(Point { path, line }, count, old self, succeeds)
+
   @add(Point { path, line }, count)
 }
 
 // Records how often a branch was taken. Its number only has to tell it from the other branches on
 // its line, and has to be the same in every run, before the change and after it.
 pub fn Run.add_branch(edit self, path: Str, line: Int, branch: Int, count: Int) fails BadCount {
+  claim @has_recorded(Point { path, line, branch }, count, old self, succeeds)
+
   @add(Point { path, line, branch }, count)
 }
 
 fn Run.add(edit self, point: Point, count: Int) fails BadCount {
-  claim fails == (count < 0 or not 1 <= point.line <= 1 << 56)
-  claim if fails { identical(self, old self) }
-  claim if succeeds {
-    @ran(point) == some(count > 0 or (old self).ran(point) == true)
-  }
-
-  claim every other: Point { other == point or @ran(other) == (old self).ran(other) }
-  claim every path: Text {
-    path == point.path or @has_report(path) == (old self).has_report(path)
-  }
+  claim @has_recorded(point, count, old self, succeeds)
 
   if LineNumber.of(point.line) is none { fail :no_such_line(point.path, point.line) }
   if count < 0 { fail :negative(point, count) }
@@ -175,6 +170,20 @@ pub fn coverage_of(point: Point, runs: [Run]) -> Coverage {
 }
 
 // The claims are written in terms of these definitions.
+
+// A good count is recorded, and changes nothing else. A bad one is refused, and changes nothing.
+spec fn Run.has_recorded(self, point: Point, count: Int, earlier: Run, is_accepted: Bool) -> Bool {
+  if count < 0 or not 1 <= point.line <= 1 << 56 {
+    return not is_accepted and identical(self, earlier)
+  }
+
+  is_accepted
+    and @ran(point) == some(count > 0 or earlier.ran(point) == true)
+    and (every other: Point { other == point or @ran(other) == earlier.ran(other) })
+    and every path: Text {
+      path == point.path or @has_report(path) == earlier.has_report(path)
+    }
+}
 
 pub spec fn is_reported(path: Str, runs: [Run]) -> Bool {
   runs.size > 0 and every run in runs { run.has_report(path) }
