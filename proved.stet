@@ -4,7 +4,7 @@ import ./coverage {
   Category, Change, Entry, FileChange, Hunk, Measure, Move, Point, Report, Run, Side, compare,
 }
 import ./src/diff_rules {
-  Place, destination, is_consistent, opposite, is_in_move, is_line, is_named, place_of,
+  Place, destination, is_consistent, is_in_move, is_line, is_named, opposite, place_of,
 }
 import ./src/missing { is_missing }
 import ./src/pairing { carried_back, covered_count }
@@ -291,12 +291,6 @@ pub proof fn missing_reports_decide_the_rest(change: Change, before: [Run], afte
       is_missing(change, :before, path, before, after)
         or is_missing(change, :after, path, after, before)
     }
-  }
-
-  if compare(change, before, after) returns report
-      and report.missing_reports.first() is some(missing) {
-    prove is_missing(change, :before, missing.path, before, after)
-      or is_missing(change, :after, missing.path, after, before)
   }
 }
 

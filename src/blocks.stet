@@ -34,7 +34,6 @@ pub fn BlockIndex.new(blocks: [Block]) -> BlockIndex fails Overlap {
   claim if succeeds { is_permutation(result.blocks, blocks) }
 
   sorted = blocks.sorted_by(block => (block.start.path[..], block.start.line))
-  proof permutation_all_pairs(sorted, blocks, (a, b) => not overlap(a, b))
   prove are_disjoint(sorted) == are_disjoint(blocks)
   for at, block in sorted {
     invariant are_apart(sorted[..at])

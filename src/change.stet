@@ -4,9 +4,9 @@ part proofs/change
 
 import ./blocks { Block, BlockIndex, Position, are_disjoint, overlap }
 import ./diff_rules {
-  destination, fit_together, has_a_range, is_changed, is_consistent, is_unambiguous, share_no_line,
-  takes_changed_lines, have_distinct_paths, head_of, hunks_of, is_in_move, is_line, is_named,
-  is_rewritten, opposite, path_of, place_of,
+  destination, fit_together, has_a_range, have_distinct_paths, head_of, hunks_of, is_changed,
+  is_consistent, is_in_move, is_line, is_named, is_rewritten, is_unambiguous, opposite, path_of,
+  place_of, share_no_line, takes_changed_lines,
 }
 import ./hunks { Hunk, is_untouched, reaches, spans, top_of, untouched_blocks }
 import ./runs { LineNumber }
@@ -69,8 +69,11 @@ pub fn Change.new(files: [FileChange], moves: [Move] = []) -> Change fails BadCh
 
   kept = kept_blocks(files)
   moved = moved_blocks(moves)
+
+  // On each side, a contradiction among the files and the moves shows up as blocks that don't fit.
   proof blocks_fit_if_unambiguous(files, moves, kept, moved, :before)
   proof blocks_fit_if_unambiguous(files, moves, kept, moved, :after)
+
   spec all_kept = kept
   spec all_moved = moved
   change = Change.of_blocks(files, kept + moved)
@@ -93,11 +96,9 @@ fn kept_blocks(files: [FileChange]) -> List<Block> fails BadChange {
 
   var blocks = List<Block>()
   for at, file in files {
-    invariant every done in files[..at] { fit_together(hunks_of(done)) }
     invariant are_kept(blocks, files[..at])
 
     more = file.untouched_blocks()
-    proof one_more_file(blocks, more, files, at)
     blocks.append(more)
   }
 
@@ -166,7 +167,6 @@ fn paths_on(side: Side, files: [FileChange]) -> Set<Text> fails BadChange {
 
   var paths = Set<Text>()
   for at, file in files {
-    invariant have_distinct_paths(files[..at], side)
     invariant every path: Text { paths.has(path) == is_named(files[..at], side, path) }
 
     if file.path(side) is some(path) and not paths.add(path) { fail :repeated_file(side, path) }

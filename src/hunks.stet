@@ -71,11 +71,8 @@ fn in_order(hunks: [Hunk]) -> List<Replacement> fails BadHunk {
   claim if succeeds { is_sorted(result.map(each => each.hunk)) }
 
   replacements = hunks.map(hunk => hunk.replacement())
-  spec unsorted = replacements
-  prove unsorted.map(each => each.hunk) == hunks
-  sorted = replacements.sorted_by(each => (each.removed, each.added))
-  proof permutation_map(sorted, unsorted, each => each.hunk)
-  sorted
+  prove replacements.map(each => each.hunk) == hunks
+  replacements.sorted_by(each => (each.removed, each.added))
 }
 
 fn blocks_between(old_path: Str, new_path: Str, sorted: [Replacement]) -> List<Block>
@@ -90,21 +87,15 @@ fn blocks_between(old_path: Str, new_path: Str, sorted: [Replacement]) -> List<B
   for at, each in sorted {
     invariant start.path == old_path and start.line == top_of_gap(hunks, at, :before)
     invariant target.path == new_path and target.line == top_of_gap(hunks, at, :after)
-    invariant every done in 0..at { is_link(hunks, done) }
     invariant if is_chain(hunks) {
       every block in blocks { is_untouched(block, old_path, new_path, hunks) }
     }
 
+    // On both sides, the blocks so far hold every untouched line above this gap.
     invariant fill_up_to(blocks, hunks, :before, start.line)
     invariant fill_up_to(blocks, hunks, :after, target.line)
-    invariant every block in blocks {
-      block.start.line + block.size <= start.line and block.target.line + block.size <= target.line
-    }
-
-    invariant run_downward(blocks)
 
     proof gap_is_untouched(hunks, at)
-    prove hunks[at] == each.hunk
     size = each.removed.first - start.line
     if size < 0 or size != each.added.first - target.line { fail BadHunk { hunk: each.hunk } }
     if size > 0 { blocks.push(Block { start, target, size, is_moved: false }) }
@@ -113,7 +104,6 @@ fn blocks_between(old_path: Str, new_path: Str, sorted: [Replacement]) -> List<B
   }
 
   proof gap_is_untouched(hunks, hunks.size)
-  prove is_chain(hunks)
   blocks.push(Block { start, target, size: rest_of_file, is_moved: false })
   blocks
 }

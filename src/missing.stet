@@ -40,17 +40,7 @@ pub fn missing_reports(
     paths.has(path) == is_expected(change, side, path, runs, other_runs)
   }
 
-  found = paths.filter_map(path => missing_report(side, path, runs))
-  prove every missing in found {
-    missing.side == side and paths.has(missing.path) and not is_reported(missing.path, runs)
-  }
-
-  prove every missing in found { missing.names_its_runs(runs) }
-  prove every path in paths {
-    is_reported(path, runs) or any missing in found { missing.path == path }
-  }
-
-  found
+  paths.filter_map(path => missing_report(side, path, runs))
 }
 
 fn expected_paths(change: Change, side: Side, runs: [Run], other_runs: [Run]) -> Set<Text>

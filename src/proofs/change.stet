@@ -58,23 +58,6 @@ spec fn are_moved(blocks: [Block], moves: [Move]) -> Bool {
   }
 }
 
-proof fn one_more_file(blocks: [Block], more: [Block], files: [FileChange], at: Int) {
-  require 0 <= at < files.size, are_kept(blocks, files[..at])
-  require fill(more, files[at]), every block in more { is_kept(block, files[at]) }
-  require are_disjoint_on(:before, more), are_disjoint_on(:after, more)
-
-  claim are_kept(blocks + more, files[..at + 1])
-
-  // Blocks of different files have different paths, so they can't overlap.
-  prove every side: Side {
-    if have_distinct_paths(files[..at + 1], side) { are_disjoint_on(side, blocks + more) }
-  } by {
-    prove have_distinct_paths(files[..at], side)
-    prove every block in more { path_of(files[at], side) == top_of(block, side).path }
-    prove every block in blocks { path_of(files[at], side) != top_of(block, side).path }
-  }
-}
-
 spec fn seen_from(block: Block, side: Side) -> Block {
   if side is :before { block } else { block.flipped() }
 }
@@ -166,16 +149,6 @@ proof fn move_is_free(files: [FileChange], kept: [Block], move: Move, block: Blo
         prove spans(other, side, line) and is_changed(files, side, head.path, line)
       }
     }
-  } else if is_free(block, files, kept, side)
-      and files.first_where(file => path_of(file, side) == head.path) is some(owner) {
-    prove fill(kept, owner)
-    prove every line: Int {
-      if is_in_move(move, side, head.path, line) { is_changed(files, side, head.path, line) }
-    } by {
-      prove every other in kept {
-        not (top_of(other, side).path == head.path and reaches(other, side, line))
-      }
-    }
   }
 }
 
@@ -198,9 +171,4 @@ proof fn blocks_fit_if_unambiguous(
   }
 
   prove share_no_line(moves, side) == are_disjoint_on(side, moved)
-  prove fit_on(side, files, kept)
-  prove every at, block in moved { (kept + moved)[kept.size + at] == block }
-  prove every at, block in kept { (kept + moved)[at] == block }
-  prove fit_on(side, files, kept + moved)
-    == (are_disjoint_on(side, moved) and every block in moved { is_free(block, files, kept, side) })
 }

@@ -60,10 +60,6 @@ proof fn only_the_first_count(hunks: [Hunk], count: Int, term: fn(Hunk) -> Int) 
   }
 
   claim hunks.sum(term) == growth_of_first(hunks, count)
-
-  prove every at in 0..=hunks.size {
-    hunks[..at].sum(term) == growth_of_first(hunks, min(at, count))
-  }
 }
 
 proof fn above_a_gap(hunks: [Hunk], at: Int) {
@@ -75,23 +71,13 @@ proof fn above_a_gap(hunks: [Hunk], at: Int) {
       and end_of(hunks[i], :after) <= top_of_gap(hunks, at, :after)
   }
 
-  if at > 0 {
-    above_a_gap(hunks, at - 1)
-    prove is_link(hunks, at - 1)
-  }
+  if at > 0 { above_a_gap(hunks, at - 1) }
 }
 
 proof fn chain_is_stacked(hunks: [Hunk]) {
   require is_chain(hunks)
 
   claim are_stacked(hunks)
-
-  prove every j in 0..hunks.size {
-    every i in 0..j { is_above(hunks[i], hunks[j]) }
-  } by {
-    above_a_gap(hunks, j)
-    prove is_link(hunks, j)
-  }
 }
 
 spec fn is_in_gap(hunks: [Hunk], at: Int, side: Side, line: Int) -> Bool {
@@ -111,8 +97,6 @@ proof fn line_is_untouched(hunks: [Hunk], at: Int, side: Side, line: Int) {
   prove every i, hunk in hunks {
     if i < at { end_of(hunk, side) <= line } else { line < first_of(hunk, side) }
   }
-
-  only_the_first_count(hunks, at, hunk => if end_of(hunk, side) <= line { growth(hunk) } else { 0 })
 }
 
 proof fn gap_is_untouched(hunks: [Hunk], at: Int) {
@@ -149,16 +133,10 @@ proof fn chain_is_a_fit(hunks: [Hunk]) {
   if is_chain(hunks) {
     chain_is_stacked(hunks)
     prove every at in 0..hunks.size { lines_up(hunks[at], hunks) } by {
-      above_a_gap(hunks, at)
       lines_up_with_the_first(hunks, at)
-      prove is_link(hunks, at)
     }
   } else if fit_together(hunks) {
     prove are_stacked(hunks)
-    prove every at in 0..hunks.size { is_link(hunks, at) } by {
-      lines_up_with_the_first(hunks, at)
-      if at > 0 { lines_up_with_the_first(hunks, at - 1) }
-    }
   }
 }
 
@@ -172,8 +150,4 @@ proof fn order_is_irrelevant(a: [Hunk], b: [Hunk]) {
         and growth_above(a, side, line) == growth_above(b, side, line)
     }
   }
-
-  permutation_has_same_items(a, b)
-  permutation_all_pairs(a, b, (x, y) => is_above(x, y) or is_above(y, x))
-  prove every hunk: Hunk { lines_up(hunk, a) == lines_up(hunk, b) }
 }
