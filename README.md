@@ -68,7 +68,7 @@ Input that contradicts itself is refused, with a `BadChange`, a `BadCount` or a 
 ## What you get
 | Call | What it returns |
 |-|-|
-| `report.verdict()` | `:needs_tests` if there's an untested addition or an indirect loss. Otherwise `:inconclusive` if a report is missing, and else `:clean`. |
+| `report.verdict()` | `:needs_tests` if there's an untested addition or an indirect loss. Otherwise `:inconclusive` if a report is missing, or if no run reports on anything (`report.is_unmeasured`), and else `:clean`. |
 | `report.untested_additions()` | The added lines and branches that no later run covered. |
 | `report.indirect_losses()` | The untouched or moved ones that every earlier run covered and no later run did. |
 | `report.missing_reports` | The files whose coverage is unknown, and the runs that lack them. |

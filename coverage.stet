@@ -60,6 +60,10 @@ pub fn compare(change: Change, before: [Run], after: [Run]) -> Report fails Stal
       and lists_the_missing(result.missing_reports, change, :after, after, before)
   }
 
+  claim if succeeds {
+    result.is_unmeasured == (runs.says_nothing(before) and runs.says_nothing(after))
+  }
+
   // Nothing is refused but a report on a file that isn't there.
   claim fails == any path: Text {
     is_stale(change, :before, path, before) or is_stale(change, :after, path, after)
@@ -75,5 +79,6 @@ pub fn compare(change: Change, before: [Run], after: [Run]) -> Report fails Stal
     lines: break_down(change, before, after, :lines),
     branches: break_down(change, before, after, :branches),
     missing_reports: missing_before + missing_after,
+    is_unmeasured: runs.are_empty(before) and runs.are_empty(after),
   }
 }

@@ -8,7 +8,9 @@ import ./src/diff_rules {
 }
 import ./src/missing { is_missing }
 import ./src/pairing { carried_back, covered_count }
-import ./src/runs as counts { always_ran, is_reported, listed_points, never_ran, varies }
+import ./src/runs as counts {
+  always_ran, is_reported, listed_points, never_ran, says_nothing, varies,
+}
 
 // A change is refused only if it contradicts itself, and runs only if one reports on a file that
 // the change has only on the other side. So the laws below can't be kept by refusing everything.
@@ -287,10 +289,11 @@ pub proof fn findings_decide_the_verdict(change: Change, before: [Run], after: [
 // Any other change is clean exactly when no report is missing.
 pub proof fn missing_reports_decide_the_rest(change: Change, before: [Run], after: [Run]) {
   claim if compare(change, before, after) returns report and report.verdict() != :needs_tests {
-    (report.verdict() == :inconclusive) == any path: Text {
-      is_missing(change, :before, path, before, after)
-        or is_missing(change, :after, path, after, before)
-    }
+    (report.verdict() == :inconclusive)
+      == ((says_nothing(before) and says_nothing(after)) or any path: Text {
+        is_missing(change, :before, path, before, after)
+          or is_missing(change, :after, path, after, before)
+      })
   }
 }
 
@@ -315,4 +318,11 @@ pub proof fn a_vanished_report_is_not_clean(
   claim if compare(change, before, after) returns report and report.verdict() == :clean {
     is_reported(path, before) and is_reported(path, after)
   }
+}
+
+// Nor because nothing was measured at all, even if the change names no file.
+pub proof fn no_report_is_not_clean(change: Change, before: [Run], after: [Run]) {
+  require says_nothing(before), says_nothing(after)
+
+  claim if compare(change, before, after) returns report { report.verdict() != :clean }
 }

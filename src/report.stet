@@ -9,7 +9,13 @@ import ./missing { MissingReport }
 import ./pairing { Entry }
 import ./runs { Coverage, Measure, Point }
 
-pub data Report { lines: Breakdown, branches: Breakdown, missing_reports: List<MissingReport> }
+pub data Report {
+  lines: Breakdown,
+  branches: Breakdown,
+  missing_reports: List<MissingReport>,
+  // No run reports on any file. If the change names none either, `missing_reports` can't show that.
+  is_unmeasured: Bool = false,
+}
 
 pub fn Report.breakdown(self, measure: Measure) -> read Breakdown {
   if measure is :lines { @lines } else { @branches }
@@ -42,5 +48,5 @@ pub fn Report.verdict(self) -> Verdict {
     return :needs_tests
   }
 
-  if @missing_reports.is_empty() { :clean } else { :inconclusive }
+  if @missing_reports.is_empty() and not @is_unmeasured { :clean } else { :inconclusive }
 }

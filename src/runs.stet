@@ -96,6 +96,13 @@ pub fn reported_paths(runs: [Run]) -> Set<Text> {
   paths
 }
 
+// Whether none of the runs reported on any file.
+pub fn are_empty(runs: [Run]) -> Bool {
+  claim result == says_nothing(runs)
+
+  runs.all(run => run.files.is_empty())
+}
+
 // Returns the lines, or the branches, that at least one of the runs lists.
 pub fn listed_points(runs: [Run], measure: Measure) -> Set<Point> {
   claim every point: Point {
@@ -187,6 +194,12 @@ spec fn Run.has_recorded(self, point: Point, count: Int, earlier: Run, is_accept
 
 pub spec fn is_reported(path: Str, runs: [Run]) -> Bool {
   runs.size > 0 and every run in runs { run.has_report(path) }
+}
+
+pub spec fn says_nothing(runs: [Run]) -> Bool {
+  every run in runs {
+    every path: Text { not run.has_report(path) }
+  }
 }
 
 pub spec fn is_listed(point: Point, runs: [Run]) -> Bool {

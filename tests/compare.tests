@@ -40,6 +40,13 @@ test "a missing report is neither a loss nor a pass" {
   expect report.missing_reports.map(missing => (missing.side, missing.path)) == [(:after, "a.c")]
 }
 
+// A change that only edits tests names no file, and may still have cost other code its coverage.
+test "a change that names no file doesn't pass if every report is missing" {
+  before = each(List<Run>(), [Run.new()])
+  after = each(List<Run>(), [Run.new(), Run.new()])
+  expect compare(Change.new([]), before, after).verdict() == :inconclusive
+}
+
 test "new code is found untested with no earlier report, but old code isn't found lost" {
   report = compare(insertion(), [], runs_of_a(["001"]))
   expect report.lines.entries.map(entry => entry.category)

@@ -160,7 +160,19 @@ fn expect_agreement(world: World) {
   missing = world.missing_reports()
   expect report.missing_reports == missing
 
+  is_measured = all_files.any(
+    file => Side.all.any(
+      side => world.path(file, side) is not none
+        and world.runs_without(side, file).size < world.run_count(side)
+    )
+  )
   has_finding = expected.any(outline => outline.2 is :lost | :added_untested)
   expect report.verdict()
-    == if has_finding { :needs_tests } else if missing.is_empty() { :clean } else { :inconclusive }
+    == if has_finding {
+      :needs_tests
+    } else if missing.is_empty() and is_measured {
+      :clean
+    } else {
+      :inconclusive
+    }
 }
