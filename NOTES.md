@@ -13,6 +13,9 @@
 4. A line whose coverage varies between identical runs is set aside, and is never blamed on the change.
 5. No untested new line and no lost line goes unreported.
 6. A line is only ever compared with itself, wherever the edit or a declared move has put it.
+7. A change is never `:clean` beside a loss, an untested addition or a missing report.
+8. Input is refused only if it contradicts itself, or has a number that's out of range.
+9. The summary's ranges name exactly the findings, and its rows add up to "in all".
 
 ## Other rules
 - A rewritten line is one removal and one addition, even if most of its text is the same.

@@ -91,13 +91,33 @@ Where several rows fit, the lowest applies.
 A project with a million lines and half a million branches, run three times on each side, takes about 5 seconds and 1 GB, including the runs themselves.
 
 ## What's proved
-These hold for lines and for branches, whenever `compare` returns a report. Most are stated in proved.stet.
+These hold for lines and for branches. Most are stated in proved.stet, and src/diff_rules.stet defines what hunks and moves mean.
+
+**The input**
+- `Change.new` accepts a change exactly when it's consistent: its numbers are in range, no file is named twice on a side, each file's hunks line up without overlapping, and each move takes removed lines to added ones that no other move has.
+- `add_line` and `add_branch` refuse only a negative count or an impossible line. They record whether that line or branch ran, and leave the others alone.
+- `compare` fails exactly when a run reports on a file that the change has only on the other side.
+- No number in the input can cause an overflow or an index out of range.
+
+**The mapping,** for lines 1 to 2^56
+- A Change has just the files that you named, and in both directions each line goes where your hunks, renames and moves put it. No two lines share a position.
+- Each entry pairs a line with itself, or a branch with the one of the same number on that line. It `is_moved` exactly when a move takes it.
+
+**The findings**
 - The categories' effects add up exactly to the change in covered code, as counted in the runs themselves.
 - Code is called a loss only if every earlier run covered it and no later run did. All such code is reported, if every later run has a report on its file and at least one still lists it.
 - The untested additions are exactly the code with no old position that a later run lists and none covered, in files that every later run reported on.
 - Code whose file lacks a report is always in an unknown category. Code whose coverage varies is always in a flaky or an unknown one.
-- A change is never `:clean` if a file that it names lacks a report.
-- Following a line across the change and back leads to the same line, so no two lines share a position.
-- No number in the input can cause an overflow or an index out of range.
+- `missing_reports` has exactly the files that lack a report on a side where they're known to be, with the runs that lack it. A file is known if the change names it or a run on either side reports on it. An untouched file that every run leaves out can't be noticed.
 
-The proofs take the `Change` as given. That its files and positions are those which your hunks and moves describe is only tested, against generated projects whose lines know their own history. Also only tested are which inputs are refused, the rest of the verdict and the list of missing reports, the order of entries, `is_moved` and the summary's text. That each entry has a side and a category is checked at run time.
+**The verdict**
+- It's `:needs_tests` exactly when the runs show such a loss or such an untested addition.
+- Otherwise it's `:clean` exactly when no report is missing and some run reports on something. So a file that the earlier runs reported on can't drop out of the later ones and pass, even if it's untouched.
+
+## What's only tested
+- **The summary.** Those of generated projects are read back, to check that their ranges name exactly the findings, that their rows add up to "in all", and that their totals, verdict and missing reports are the report's. Fixed examples check the layout.
+- **The rest of a report:** the choice among the other categories, that nothing is listed twice, that lines and branches are kept apart, and the order of entries and of missing reports. Reports are compared with generated projects whose lines know their own history. Those include files that swap or reuse paths, empty runs, and reports missing on both sides.
+- **Which file, hunk or move a `BadChange` blames.** Generated diffs are damaged, and checked against a reader that goes line by line. Fixed examples check the wording of each refusal.
+- **That diff_rules.stet reads a hunk as git means it.** The examples and the generated projects follow git's conventions, but no test runs git or a real coverage tool.
+
+That each entry has a side and a category is checked at run time. The proofs cover the calls that return, and say nothing of time or memory. test/large.stet runs a million lines.
