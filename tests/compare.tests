@@ -47,6 +47,19 @@ test "a change that names no file doesn't pass if every report is missing" {
   expect compare(Change.new([]), before, after).verdict() == :inconclusive
 }
 
+// The change stops old.c's tests from running, and the tool only reports on files that were loaded.
+test "a change doesn't pass because the earlier report went missing" {
+  change = Change.new([:added("new.c")])
+  after = [run_of([("new.c", "1")])]
+  expect compare(change, [run_of([("old.c", "11")])], after).verdict() == :inconclusive
+  expect compare(change, each(List<Run>(), [Run.new()]), after).verdict() == :inconclusive
+}
+
+test "a change that deletes a file doesn't pass with no later report" {
+  after = each(List<Run>(), [Run.new()])
+  expect compare(Change.new([:deleted("a.c")]), runs_of_a(["1"]), after).verdict() == :inconclusive
+}
+
 test "new code is found untested with no earlier report, but old code isn't found lost" {
   report = compare(insertion(), [], runs_of_a(["001"]))
   expect report.lines.entries.map(entry => entry.category)
