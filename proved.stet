@@ -320,9 +320,13 @@ pub proof fn a_vanished_report_is_not_clean(
   }
 }
 
-// Nor because nothing was measured at all, even if the change names no file.
-pub proof fn no_report_is_not_clean(change: Change, before: [Run], after: [Run]) {
-  require says_nothing(before), says_nothing(after)
+// Nor if a side has no runs, or any run's whole report is missing, whatever files the change names.
+pub proof fn no_report_is_not_clean(change: Change, before: [Run], after: [Run], side: Side) {
+  spec runs = if side is :before { before } else { after }
 
-  claim if compare(change, before, after) returns report { report.verdict() != :clean }
+  claim if compare(change, before, after) returns report and report.verdict() == :clean {
+    runs.size > 0 and every run in runs {
+      any path: Text { run.has_report(path) }
+    }
+  }
 }
