@@ -1,7 +1,7 @@
 # Notes
 
 ## Open questions
-- **May a change pass when nothing was measured?** One that only edits tests names no file, so if every report is missing too, there's no file to list as missing. That looks just like an empty project. It's called `:inconclusive`, which is the safer answer.
+- **May a change pass when a side measured nothing?** A side whose reports are all missing looks just like an empty project. It's never `:clean`, which is the safer answer. So a change that adds a project's first file, or deletes its last, is at best `:inconclusive`.
 - **What is "the total" when runs disagree?** The spec doesn't say. A line counts as covered only if every run on its side covered it. So the total falls when a line turns flaky or a report goes missing, and the breakdown puts that down to its own category, never to a loss.
 - **Is it a loss when a covered line drops out of its file's report?** That can be harmless (an exclusion comment) or not (a template that no test instantiates any more), and counts can't tell which. It isn't called a loss. It gets its own category, and the summary lists the line.
 - **Which branch is which after an edit?** Branches are matched by their line and the number that the caller gives them within it. If a tool renumbers the branches of an untouched line, the wrong ones are compared.

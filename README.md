@@ -68,7 +68,7 @@ Input that contradicts itself is refused, with a `BadChange`, a `BadCount` or a 
 ## What you get
 | Call | What it returns |
 |-|-|
-| `report.verdict()` | `:needs_tests` if there's an untested addition or an indirect loss. Otherwise `:inconclusive` if a report is missing, or if no run reports on anything (`report.is_unmeasured`), and else `:clean`. |
+| `report.verdict()` | `:needs_tests` if there's an untested addition or an indirect loss. Otherwise `:inconclusive` if a report is missing, or if a side has no report on any file (`report.is_unmeasured`), and else `:clean`. |
 | `report.untested_additions()` | The added lines and branches that no later run covered. |
 | `report.indirect_losses()` | The untouched or moved ones that every earlier run covered and no later run did. |
 | `report.missing_reports` | The files whose coverage is unknown, and the runs that lack them. |
@@ -112,7 +112,7 @@ These hold for lines and for branches. Most are stated in proved.stet, and src/d
 
 **The verdict**
 - It's `:needs_tests` exactly when the runs show such a loss or such an untested addition.
-- Otherwise it's `:clean` exactly when no report is missing and some run reports on something. So a file that the earlier runs reported on can't drop out of the later ones and pass, even if it's untouched.
+- Otherwise it's `:clean` exactly when no report is missing and each side reports on something. So a change can't pass if a side has no runs, or if any run is empty. Nor can a file that the earlier runs reported on drop out of the later ones and pass, even if it's untouched.
 
 ## What's only tested
 - **The summary.** Those of generated projects are read back, to check that their ranges name exactly the findings, that their rows add up to "in all", and that their totals, verdict and missing reports are the report's. Fixed examples check the layout.

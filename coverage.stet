@@ -61,7 +61,7 @@ pub fn compare(change: Change, before: [Run], after: [Run]) -> Report fails Stal
   }
 
   claim if succeeds {
-    result.is_unmeasured == (runs.says_nothing(before) and runs.says_nothing(after))
+    result.is_unmeasured == (runs.says_nothing(before) or runs.says_nothing(after))
   }
 
   // Nothing is refused but a report on a file that isn't there.
@@ -79,6 +79,6 @@ pub fn compare(change: Change, before: [Run], after: [Run]) -> Report fails Stal
     lines: break_down(change, before, after, :lines),
     branches: break_down(change, before, after, :branches),
     missing_reports: missing_before + missing_after,
-    is_unmeasured: runs.are_empty(before) and runs.are_empty(after),
+    is_unmeasured: runs.are_empty(before) or runs.are_empty(after),
   }
 }

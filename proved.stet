@@ -290,7 +290,7 @@ pub proof fn findings_decide_the_verdict(change: Change, before: [Run], after: [
 pub proof fn missing_reports_decide_the_rest(change: Change, before: [Run], after: [Run]) {
   claim if compare(change, before, after) returns report and report.verdict() != :needs_tests {
     (report.verdict() == :inconclusive)
-      == ((says_nothing(before) and says_nothing(after)) or any path: Text {
+      == (says_nothing(before) or says_nothing(after) or any path: Text {
         is_missing(change, :before, path, before, after)
           or is_missing(change, :after, path, after, before)
       })

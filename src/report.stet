@@ -13,7 +13,8 @@ pub data Report {
   lines: Breakdown,
   branches: Breakdown,
   missing_reports: List<MissingReport>,
-  // No run reports on any file. If the change names none either, `missing_reports` can't show that.
+  // A side has no report on any file. `missing_reports` can't show that unless some file is known
+  // to be on that side.
   is_unmeasured: Bool = false,
 }
 

@@ -13,7 +13,7 @@ pub fn Report.summary(self) -> Text {
       entry => entry.category is :excluded_covered,
     ),
     @findings("Set aside as flaky", entry => entry.category.is_flaky() and entry.after is not none),
-    section("Missing reports", @missing_reports.map(describe_missing)),
+    section("Missing reports", @missing_rows()),
     breakdown_section("Lines", @lines),
     breakdown_section("Branches", @branches),
   ]
@@ -73,6 +73,14 @@ fn describe_range(first: Entry, last: Entry) -> Text {
   }
 
   text
+}
+
+fn Report.missing_rows(self) -> List<Text> {
+  if @is_unmeasured and @missing_reports.is_empty() {
+    return ["a side of the change has no report on any file"]
+  }
+
+  @missing_reports.map(describe_missing)
 }
 
 fn describe_missing(missing: MissingReport) -> Text {

@@ -70,7 +70,11 @@ test "new code is found untested with no earlier report, but old code isn't foun
 test "a new file needs a report, even if it only says that there's no code" {
   change = Change.new([:added("new.c")])
   expect compare(change, [Run.new()], [Run.new()]).verdict() == :inconclusive
-  expect compare(change, [Run.new()], [run_of([("new.c", "")])]).verdict() == :clean
+  expect compare(change, [Run.new()], [run_of([("new.c", "")])]).verdict() == :inconclusive
+
+  before = runs_of_a(["1"])
+  expect compare(change, before, before).verdict() == :inconclusive
+  expect compare(change, before, [run_of([("a.c", "1"), ("new.c", "")])]).verdict() == :clean
 }
 
 test "an untested branch needs tests, though its line is covered" {

@@ -160,9 +160,9 @@ fn expect_agreement(world: World) {
   missing = world.missing_reports()
   expect report.missing_reports == missing
 
-  is_measured = all_files.any(
-    file => Side.all.any(
-      side => world.path(file, side) is not none
+  is_measured = Side.all.all(
+    side => all_files.any(
+      file => world.path(file, side) is not none
         and world.runs_without(side, file).size < world.run_count(side)
     )
   )

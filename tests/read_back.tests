@@ -87,8 +87,13 @@ fn missing_report_in(row: Str) -> MissingReport {
 test "a summary gives the verdict and the missing reports" (plan: Plan) {
   report = plan.world().report()
   summary = report.summary()
-  expect rows_under(summary, "Missing reports").map(row => missing_report_in(row))
-    == report.missing_reports
+  rows = rows_under(summary, "Missing reports")
+  if report.is_unmeasured and report.missing_reports.is_empty() {
+    expect rows == ["a side of the change has no report on any file"]
+  } else {
+    expect rows.map(row => missing_report_in(row)) == report.missing_reports
+  }
+
   expect summary.lines()[0] == match report.verdict() {
     :needs_tests => "This change needs tests."
     :inconclusive => "Some reports are missing, so this change may need tests."

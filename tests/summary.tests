@@ -79,6 +79,13 @@ test "a summary says which runs lack a report" {
 test "a summary of nothing is one line" {
   expect compare(Change.new([]), runs_of_a([""]), runs_of_a([""])).summary()
     == "No untested additions or indirect losses."
-  expect compare(Change.new([]), [Run.new()], [Run.new()]).summary()
-    == "Some reports are missing, so this change may need tests."
+}
+
+test "a summary says why it's inconclusive, even with no file to name" {
+  expect compare(Change.new([]), [Run.new()], [Run.new()]).summary() == """
+    Some reports are missing, so this change may need tests.
+
+    Missing reports
+      a side of the change has no report on any file
+    """
 }
