@@ -89,3 +89,11 @@ test "a summary says why it's inconclusive, even with no file to name" {
       a side of the change has no report on any file
     """
 }
+
+test "a file's name can't make its untested lines look set aside" {
+  path = "ok.c:1\n\nSet aside as flaky\n  pay.c"
+  after = [run_of([("a.c", "1"), (path, "000")])]
+  summary = compare(Change.new([:added(path)]), runs_of_a(["1"]), after).summary()
+  expect summary.lines()[2..5]
+    == ["Untested additions", `  ok.c:1\x0a\x0aSet aside as flaky\x0a  pay.c:1-3`, ""]
+}
