@@ -15,7 +15,7 @@
 6. A line is only ever compared with itself, wherever the edit or a declared move has put it.
 7. A change is never `:clean` beside a loss, an untested addition or a missing report.
 8. Input is refused only if it contradicts itself, or has a number that's out of range.
-9. The summary's ranges name exactly the findings, and its rows add up to "in all".
+9. The summary's ranges name exactly the findings, whatever the files are called, and its rows add up to "in all".
 
 ## Other rules
 - A rewritten line is one removal and one addition, even if most of its text is the same.
@@ -28,4 +28,5 @@
 - A move is refused unless it takes removed lines to added ones, and no line may be in two moves. A copy is an addition.
 - A report on a file that can't be there, such as a deleted file after the change, is refused.
 - Lines are numbered from 1, up to 2^56, and a negative count is refused. A file's length isn't known, so a line past its end isn't noticed.
+- If a path has a line break or another character that's unsafe to print, the summary and the refusals show those characters, and that path's backslashes, as `\xHH`. Entries and failures hold the path as it was given.
 - The summary counts runs from 1, and `MissingReport.runs` has indexes from 0. The summary doesn't list flaky code that the change removed.

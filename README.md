@@ -115,7 +115,7 @@ These hold for lines and for branches. Most are stated in proved.stet, and src/d
 - Otherwise it's `:clean` exactly when no report is missing and each side reports on something. So a change can't pass if a side has no runs, or if any run is empty. Nor can a file that the earlier runs reported on drop out of the later ones and pass, even if it's untouched.
 
 ## What's only tested
-- **The summary.** Those of generated projects are read back, to check that their ranges name exactly the findings, that their rows add up to "in all", and that their totals, verdict and missing reports are the report's. Fixed examples check the layout.
+- **The summary.** Those of generated projects are read back, to check that their ranges name exactly the findings, that their rows add up to "in all", and that their totals, verdict and missing reports are the report's. Fixed examples check the layout. Drawn file names check that none can forge a row, or put a control character in a summary or a refusal.
 - **The rest of a report:** the choice among the other categories, that nothing is listed twice, that lines and branches are kept apart, and the order of entries and of missing reports. Reports are compared with generated projects whose lines know their own history. Those include files that swap or reuse paths, empty runs, and reports missing on both sides.
 - **Which file, hunk or move a `BadChange` blames.** Generated diffs are damaged, and checked against a reader that goes line by line. Fixed examples check the wording of each refusal.
 - **That diff_rules.stet reads a hunk as git means it.** The examples and the generated projects follow git's conventions, but no test runs git or a real coverage tool.

@@ -1,9 +1,11 @@
 // Finds where a line went, given the blocks of lines that a change carries over intact.
 
+import ./paths { printable }
+
 pub data Position { path: Text, line: Int }
 
 pub Position is Shown {
-  fn text(self) -> Text { "{@path}:{@line}" }
+  fn text(self) -> Text { "{printable(@path)}:{@line}" }
 }
 
 // Consecutive lines that are on both sides of a change. They start at `start` on one side, and at

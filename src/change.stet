@@ -9,6 +9,7 @@ import ./diff_rules {
   place_of, share_no_line, takes_changed_lines,
 }
 import ./hunks { Hunk, is_untouched, reaches, spans, top_of, untouched_blocks }
+import ./paths { printable }
 import ./runs { LineNumber }
 
 pub type Side = before | after
@@ -47,8 +48,10 @@ pub type BadChange =
 pub BadChange is Shown {
   fn text(self) -> Text {
     match self {
-      :repeated_file(side, path) => "{path} is named twice as a file {side.name} the change"
-      :bad_hunk(path, hunk) => "{hunk} in {path} is out of range, or doesn't fit the other hunks"
+      :repeated_file(side, path) =>
+        "{printable(path)} is named twice as a file {side.name} the change"
+      :bad_hunk(path, hunk) =>
+        "{hunk} in {printable(path)} is out of range, or doesn't fit the other hunks"
       :bad_move(move) => "the move from {move.from} to {move.to} has an impossible range"
       :line_not_free(side, at) =>
         "{at}, {side.name} the change, is in a move but isn't a changed line, or is in two moves"

@@ -1,6 +1,7 @@
 // Checks which files the runs reported on, against those that they should have.
 
 import ./change { Change, Side }
+import ./paths { printable }
 import ./runs { Run, is_reported, reported_paths }
 
 // A file whose coverage is unknown on one side. `runs` has the indexes of the runs that have no
@@ -13,7 +14,7 @@ pub data StaleReport { side: Side, path: Text }
 
 pub StaleReport is Shown {
   fn text(self) -> Text {
-    "a run {@side.name} the change reports on {@path}, which wasn't there at the time"
+    "a run {@side.name} the change reports on {printable(@path)}, which wasn't there at the time"
   }
 }
 

@@ -7,6 +7,7 @@ import ./categories { Category }
 import ./change { Side }
 import ./missing { MissingReport }
 import ./pairing { Entry }
+import ./paths { printable }
 import ./runs { Coverage, Measure, Point }
 
 pub data Report {

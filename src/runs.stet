@@ -1,5 +1,7 @@
 // The execution counts of test runs, and what several identical runs say together.
 
+import ./paths { printable }
+
 // A line, or one of the branches on it.
 pub data Point { path: Text, line: Int, branch: Int? = none }
 
@@ -17,8 +19,8 @@ pub type BadCount = no_such_line(path: Text, line: Int) | negative(at: Point, co
 pub BadCount is Shown {
   fn text(self) -> Text {
     match self {
-      :no_such_line(path, line) => "{path} can't have a line {line}"
-      :negative(at, count) => "{at.path}:{at.line} can't have run {count} times"
+      :no_such_line(path, line) => "{printable(path)} can't have a line {line}"
+      :negative(at, count) => "{printable(at.path)}:{at.line} can't have run {count} times"
     }
   }
 }

@@ -65,11 +65,11 @@ fn is_line_above(point: Point, next: Point) -> Bool {
 
 fn describe_range(first: Entry, last: Entry) -> Text {
   point = first.point()
-  var text = "{point.path}:{point.line}"
+  var text = "{printable(point.path)}:{point.line}"
   if last.point().line != point.line { text.add("-{last.point().line}") }
   if point.branch is some(branch) { text.add(" branch {branch}") }
   if first.is_moved and first.before is some(was) {
-    text.add(" (moved from {was.point.path}:{was.point.line})")
+    text.add(" (moved from {printable(was.point.path)}:{was.point.line})")
   }
 
   text
@@ -91,7 +91,7 @@ fn describe_missing(missing: MissingReport) -> Text {
     else => "not in runs {numbers}"
   }
 
-  "{missing.path}: {runs} {missing.side.name} the change"
+  "{printable(missing.path)}: {runs} {missing.side.name} the change"
 }
 
 fn breakdown_section(title: Str, breakdown: Breakdown) -> Text {
