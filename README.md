@@ -104,8 +104,8 @@ These hold for lines and for branches. Most are stated in proved.stet, and src/d
 - Each entry pairs a line with itself, or a branch with the one of the same number on that line. It `is_moved` exactly when a move takes it.
 
 **The findings**
-- The categories' effects add up exactly to the change in covered code, as counted in the runs themselves.
-- Code is called a loss only if every earlier run covered it and no later run did. All such code is reported, if every later run has a report on its file and at least one still lists it.
+- The categories' effects add up exactly to the change in covered code, as counted in the runs themselves. Untouched or moved code is never put down as added or removed, and no other code as gained or lost.
+- Code is called a loss only if every earlier run covered it and no later run did. All such code is reported, at its new position, if every later run has a report on its file and at least one still lists it.
 - The untested additions are exactly the code with no old position that a later run lists and none covered, in files that every later run reported on.
 - Code whose file lacks a report is always in an unknown category. Code whose coverage varies is always in a flaky or an unknown one.
 - `missing_reports` has exactly the files that lack a report on a side where they're known to be, with the runs that lack it. A file is known if the change names it or a run on either side reports on it. An untouched file that every run leaves out can't be noticed.

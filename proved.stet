@@ -141,6 +141,26 @@ pub proof fn gains_and_losses_add_up(
   }
 }
 
+// The sum would be right even if a category took another's code. But what the change kept is never
+// put down as added or removed, nor what it added or removed as gaining or losing tests.
+pub proof fn movement_has_the_right_cause(
+  change: Change,
+  before: [Run],
+  after: [Run],
+  measure: Measure,
+) {
+  claim if compare(change, before, after) returns report {
+    every entry in report.breakdown(measure).entries {
+      match entry.category {
+        :added_covered | :added_untested => entry.before is none
+        :removed_covered | :removed_untested => entry.after is none
+        :gained | :lost => entry.before is not none and entry.after is not none
+        else => true
+      }
+    }
+  }
+}
+
 // Whether the change takes one line to another, or a branch to the same branch of that line.
 spec fn becomes(change: Change, was: Point, now: Point) -> Bool {
   change.new_position(was.path, was.line) is some(position)
@@ -149,12 +169,14 @@ spec fn becomes(change: Change, was: Point, now: Point) -> Bool {
     and was.branch == now.branch
 }
 
-// A loss is code that the change kept, which every earlier run covered and no later run did.
+// A loss is code that the change kept, which every earlier run covered and no later run did. It's
+// reported where it is now.
 pub proof fn every_loss_is_real(change: Change, before: [Run], after: [Run]) {
   claim if compare(change, before, after) returns report {
     every entry in report.indirect_losses() {
       entry.before is some(was)
         and entry.after is some(now)
+        and entry.point() == now.point
         and becomes(change, was.point, now.point)
         and before.size > 0
         and after.size > 0

@@ -48,6 +48,13 @@ pub fn pair_up(change: Change, before: [Run], after: [Run], measure: Measure) ->
     }
   }
 
+  // So do the earlier runs.
+  prove every point in new_points {
+    if carried(point, :after, change) is some(origin) and always_ran(origin, before) {
+      old_points.has(origin)
+    }
+  }
+
   proof each_is_counted_once(old_points.keys(), new_points.keys(), change, after)
   prove every point in unpaired { not is_covered_across(point, :after, change, before) }
   prove unpaired.count(point => is_covered_across(point, :after, change, before)) == 0

@@ -8,6 +8,9 @@ pub data Point { path: Text, line: Int, branch: Int? = none }
 pub type Measure = lines | branches
 
 pub fn Point.measure(self) -> Measure {
+  // The claims about totals call this too, so they'd still hold if it swapped the two.
+  claim (result == :branches) == (@branch is not none)
+
   if @branch is none { :lines } else { :branches }
 }
 
