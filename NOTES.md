@@ -3,8 +3,9 @@
 ## Open questions
 - **May a change pass when a side measured nothing?** A side whose reports are all missing looks just like an empty project. It's never `:clean`, which is the safer answer. So a change that adds a project's first file, or deletes its last, is at best `:inconclusive`.
 - **What is "the total" when runs disagree?** The spec doesn't say. A line counts as covered only if every run on its side covered it. So the total falls when a line turns flaky or a report goes missing, and the breakdown puts that down to its own category, never to a loss.
-- **Is it a loss when a covered line drops out of its file's report?** That can be harmless (an exclusion comment) or not (a template that no test instantiates any more), and counts can't tell which. It isn't called a loss. It gets its own category, and the summary lists the line.
-- **Which branch is which after an edit?** Branches are matched by their line and the number that the caller gives them within it. If a tool renumbers the branches of an untouched line, the wrong ones are compared.
+- **Is it a loss when a covered line drops out of its file's report?** That can be harmless (an exclusion comment) or not (gcov drops an inline function that has lost its last caller), and counts can't tell which. It isn't called a loss, so the change can be `:clean`. It gets its own category, and the summary lists the line. The alternative is to call it a loss, or the change `:inconclusive`.
+- **Is untouched code new when a change switches it on?** Turning `#if 0` into `#if 1` above an untested function is `:clean`, and the summary lists the function as newly measured. The alternative is to call it an untested addition, which would also blame a change for removing an exclusion comment.
+- **Which branch is which after an edit?** Branches are matched by their line and the number that the caller gives them within it. If a tool renumbers the branches of an untouched line, the wrong ones are compared. gcov does so when a macro gains a condition, and a new branch can then be called a loss. The alternative is to set aside a line's branches whenever the two sides list different numbers, which would hide any real loss among them.
 
 ## Rules that must always hold
 1. The gains and losses add up exactly to the change in covered lines, and likewise for branches.

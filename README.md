@@ -118,6 +118,6 @@ These hold for lines and for branches. Most are stated in proved.stet, and src/d
 - **The summary.** Those of generated projects are read back, to check that their ranges name exactly the findings, that their rows add up to "in all", and that their totals, verdict and missing reports are the report's. Fixed examples check the layout. Drawn file names check that none can forge a row, or put a control character in a summary or a refusal.
 - **The rest of a report:** the choice among the other categories, that nothing is listed twice, that lines and branches are kept apart, and the order of entries and of missing reports. Reports are compared with generated projects whose lines know their own history. Those include files that swap or reuse paths, empty runs, and reports missing on both sides.
 - **Which file, hunk or move a `BadChange` blames.** Generated diffs are damaged, and checked against a reader that goes line by line. Fixed examples check the wording of each refusal.
-- **That diff_rules.stet reads a hunk as git means it.** test/git.stet has the real git compare 500 random edits, and checks every line's position against the files' text. No test runs a real coverage tool.
+- **That diff_rules.stet reads a hunk as git means it.** test/git.stet has the real git compare 500 random edits, and checks every line's position against the files' text. Three examples have counts that were recorded from gcov, but no test runs a coverage tool.
 
 That each entry has a side and a category is checked at run time. The proofs cover the calls that return, and say nothing of time or memory. test/large.stet runs a million lines.
