@@ -2,6 +2,7 @@
 
 ## Open questions
 - **May a change pass when a side measured nothing?** A side whose reports are all missing looks just like an empty project. It's never `:clean`, which is the safer answer. So a change that adds a project's first file, or deletes its last, is at best `:inconclusive`.
+- **Is a report missing if only its branches are?** A run that lists a file's lines and no branches counts as a full report, since a file may have none. So its branches are "no longer measured", or flaky if other runs took them, and a lost branch can pass as `:clean`. The alternative is for each Run to say whether it measured branches, and for them to be unknown if it didn't.
 - **What is "the total" when runs disagree?** The spec doesn't say. A line counts as covered only if every run on its side covered it. So the total falls when a line turns flaky or a report goes missing, and the breakdown puts that down to its own category, never to a loss.
 - **Is it a loss when a covered line drops out of its file's report?** That can be harmless (an exclusion comment) or not (gcov drops an inline function that has lost its last caller), and counts can't tell which. It isn't called a loss, so the change can be `:clean`. It gets its own category, and the summary lists the line. The alternative is to call it a loss, or the change `:inconclusive`.
 - **Is untouched code new when a change switches it on?** Turning `#if 0` into `#if 1` above an untested function is `:clean`, and the summary lists the function as newly measured. The alternative is to call it an untested addition, which would also blame a change for removing an exclusion comment.

@@ -52,7 +52,7 @@ demo/main.stet is a larger example, with branches and a function that moves to a
 
 ## What you give it
 **The change** is `Change.new(files, moves)`. A file that it doesn't name is untouched.
-- Each file is `:added(path)`, `:deleted(path)`, `:edited(path, hunks)` or `:renamed(old_path, new_path, hunks)`. Leave out files that your coverage tool never reports on, such as documents, or their reports will count as missing.
+- Each file is `:added(path)`, `:deleted(path)`, `:edited(path, hunks)` or `:renamed(old_path, new_path, hunks)`. Leave out files that your coverage tool never reports on, such as documents, or their reports will count as missing. To insist on a report for an untouched file, name it as `:edited(path, [])`.
 - A `Hunk` is the four numbers of a header from `git diff -U0`, where a count that git leaves out is 1. Every line in a hunk counts as rewritten, so don't use a diff that has context lines.
 - A `Move { from, to, count }` says that some removed lines are the same code as some added ones, in any file. They're then compared like untouched lines.
 - `change.new_position(path, line)` and `change.old_position(path, line)` map a line to the other side.
@@ -60,8 +60,8 @@ demo/main.stet is a larger example, with branches and a function that moves to a
 **A run** is one run of the whole test suite. Fill it with `add_line(path, line, count)` and `add_branch(path, line, branch, count)`.
 - Add the counts of 0 too, since a line that isn't listed is taken not to be code. Use `add_file(path)` for a file that was measured and has no code.
 - Add the shards of one run to the same Run. As separate Runs, they'd look flaky.
-- Number each branch within its line, and spell paths exactly as the change does.
-- If a run's report is missing, pass an empty `Run.new()` in its place.
+- Number each branch within its line, and not by the line that it jumps to, which an edit can shift. Spell paths exactly as the change does.
+- If a run's report is missing, pass an empty `Run.new()` in its place. Do that too if it lacks a shard, or the branches that the other runs have, since a part of a file's report is taken for all of it.
 
 Input that contradicts itself is refused, with a `BadChange`, a `BadCount` or a `StaleReport` that says where.
 
@@ -108,7 +108,7 @@ These hold for lines and for branches. Most are stated in proved.stet, and src/d
 - Code is called a loss only if every earlier run covered it and no later run did. All such code is reported, at its new position, if every later run has a report on its file and at least one still lists it.
 - The untested additions are exactly the code with no old position that a later run lists and none covered, in files that every later run reported on.
 - Code whose file lacks a report is always in an unknown category. Code whose coverage varies is always in a flaky or an unknown one.
-- `missing_reports` has exactly the files that lack a report on a side where they're known to be, with the runs that lack it. A file is known if the change names it or a run on either side reports on it. An untouched file that every run leaves out can't be noticed.
+- `missing_reports` has exactly the files that lack a report on a side where they're known to be, with the runs that lack it. A file is known if the change names it or a run on either side reports on it. An untouched file that every run leaves out is only noticed if you name it.
 
 **The verdict**
 - It's `:needs_tests` exactly when the runs show such a loss or such an untested addition.

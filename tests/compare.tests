@@ -77,6 +77,26 @@ test "a new file needs a report, even if it only says that there's no code" {
   expect compare(change, before, [run_of([("a.c", "1"), ("new.c", "")])]).verdict() == :clean
 }
 
+test "an untouched file that every run leaves out is missed, if it's named with no hunks" {
+  report = compare(Change.new([:edited("b.c", [])]), runs_of_a(["1"]), runs_of_a(["1"]))
+  expect report.missing_reports.map(missing => (missing.side, missing.path))
+    == [(:before, "b.c"), (:after, "b.c")]
+  expect report.verdict() == :inconclusive
+}
+
+// This is today's answer to an open question in NOTES.md.
+test "a run with a file's lines and none of its branches still counts as a report on it" {
+  lines_only = run_of([("a.c", "1")])
+  var taken = run_of([("a.c", "1")]), skipped = run_of([("a.c", "1")])
+  taken.add_branch("a.c", 1, 0, 1)
+  skipped.add_branch("a.c", 1, 0, 0)
+
+  dropped = compare(Change.new([]), [taken], [lines_only])
+  expect dropped.branches.count(:excluded_covered) == 1 and dropped.verdict() == :clean
+  mixed = compare(Change.new([]), [taken, lines_only], [skipped])
+  expect mixed.branches.count(:flaky) == 1 and mixed.verdict() == :clean
+}
+
 test "an untested branch needs tests, though its line is covered" {
   var after = run_of([("a.c", "11")])
   after.add_branch("a.c", 1, 0, 1)
