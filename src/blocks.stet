@@ -36,6 +36,8 @@ pub fn BlockIndex.new(blocks: [Block]) -> BlockIndex fails Overlap {
   claim if succeeds { is_permutation(result.blocks, blocks) }
 
   sorted = blocks.sorted_by(block => (block.start.path[..], block.start.line))
+
+  // Sorting neither makes nor hides an overlap, and then only neighbors need to be compared.
   prove are_disjoint(sorted) == are_disjoint(blocks)
   for at, block in sorted {
     invariant are_apart(sorted[..at])
