@@ -1,4 +1,4 @@
-import coverage { Run }
+import coverage { Breakdown, Category, Run }
 
 // Each character of a file's text is the count of a line, or a space if that line isn't code.
 pub fn run_of(files: [(Str, Str)]) -> Run {
@@ -14,3 +14,29 @@ pub fn run_of(files: [(Str, Str)]) -> Run {
 }
 
 pub fn runs_of_a(runs: [Str]) -> List<Run> { runs.map(counts => run_of([("a.c", counts)])) }
+
+// A run of a.c, with a count for each branch of its first line.
+pub fn branching_run(lines: Str, branches: [Int]) -> Run {
+  var run = run_of([("a.c", lines)])
+  for branch, count in branches { run.add_branch("a.c", 1, branch, count) }
+  run
+}
+
+pub fn categories_of(breakdown: Breakdown) -> List<Category> {
+  breakdown.entries.map(entry => entry.category)
+}
+
+// Returns the rows under a title, without their indent.
+pub fn rows_under(summary: Str, title: Str) -> List<Text> {
+  var rows = List<Text>()
+  for section in summary.split_text("\n\n") {
+    lines = section.lines()
+    if lines[0] != title { continue }
+    expect lines.size > 1
+    for line in lines[1..] {
+      rows.push(line.strip_prefix("  ") else panic("a row is indented"))
+    }
+  }
+
+  rows
+}

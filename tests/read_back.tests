@@ -2,22 +2,8 @@
 // entries, which model.tests checks in turn.
 
 import coverage { Category, Coverage, Entry, MissingReport, Point, Position, Side }
+import ./helpers { rows_under }
 import ./worlds { Plan }
-
-// Returns the rows under a title, without their indent.
-fn rows_under(summary: Str, title: Str) -> List<Text> {
-  var rows = List<Text>()
-  for section in summary.split_text("\n\n") {
-    lines = section.lines()
-    if lines[0] != title { continue }
-    expect lines.size > 1
-    for line in lines[1..] {
-      rows.push(line.strip_prefix("  ") else panic("a row is indented"))
-    }
-  }
-
-  rows
-}
 
 fn number(text: Str) -> Int { text.to_int() else panic("that's not a number") }
 
