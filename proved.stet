@@ -9,7 +9,7 @@ import ./src/diff_rules {
 import ./src/missing { is_missing }
 import ./src/pairing { carried_back, covered_count }
 import ./src/runs as counts {
-  always_ran, is_reported, listed_points, never_ran, says_nothing, varies,
+  always_ran, is_listed, is_reported, listed_points, never_ran, says_nothing, varies,
 }
 
 // A change is refused only if it contradicts itself, and runs only if one reports on a file that
@@ -351,4 +351,38 @@ pub proof fn no_report_is_not_clean(change: Change, before: [Run], after: [Run],
       any path: Text { run.has_report(path) }
     }
   }
+}
+
+// If one run lists a line of a file and another on its side lists none, the change doesn't pass,
+// and all that file's lines are unknown there. The same goes for branches.
+pub proof fn half_a_report_is_unknown(
+  change: Change,
+  before: [Run],
+  after: [Run],
+  side: Side,
+  listed: Point,
+  silent: Size,
+) {
+  spec runs = if side is :before { before } else { after }
+
+  require is_listed(listed, runs), silent < runs.size
+  require every point: Point {
+    if are_alike(point, listed) { runs[silent].ran(point) is none }
+  }
+
+  claim if compare(change, before, after) returns report { report.verdict() != :clean }
+  claim if compare(change, before, after) returns report {
+    every measure: Measure {
+      every entry in report.breakdown(measure).entries {
+        if entry.state(side) is some(state) and are_alike(state.point, listed) {
+          state.coverage == :unknown and entry.category.is_unknown()
+        }
+      }
+    }
+  }
+}
+
+// Both are lines of one file, or both are branches of it.
+spec fn are_alike(point: Point, other: Point) -> Bool {
+  point.path == other.path and (point.branch is none) == (other.branch is none)
 }
