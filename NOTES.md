@@ -2,7 +2,6 @@
 
 ## Open questions
 - **May a change pass when a side measured nothing?** A side whose reports are all missing looks just like an empty project. It's never `:clean`, which is the safer answer. So a change that adds a project's first file, or deletes its last, is at best `:inconclusive`.
-- **Is a report missing if only its branches are?** A run that lists a file's lines and no branches counts as a full report, since a file may have none. So its branches are "no longer measured", or flaky if other runs took them, and a lost branch can pass as `:clean`. The alternative is for each Run to say whether it measured branches, and for them to be unknown if it didn't.
 - **What is "the total" when runs disagree?** The spec doesn't say. A line counts as covered only if every run on its side covered it. So the total falls when a line turns flaky or a report goes missing, and the breakdown puts that down to its own category, never to a loss.
 - **Is it a loss when a covered line drops out of its file's report?** That can be harmless (an exclusion comment) or not (gcov drops an inline function that has lost its last caller), and counts can't tell which. It isn't called a loss, so the change can be `:clean`. It gets its own category, and the summary lists the line. The alternative is to call it a loss, or the change `:inconclusive`.
 - **Is untouched code new when a change switches it on?** Turning `#if 0` into `#if 1` above an untested function is `:clean`, and the summary lists the function as newly measured. The alternative is to call it an untested addition, which would also blame a change for removing an exclusion comment.
@@ -11,7 +10,7 @@
 ## Rules that must always hold
 1. The gains and losses add up exactly to the change in covered lines, and likewise for branches.
 2. An untouched line is called a loss only if every earlier run covered it and no later run did.
-3. A missing report means unknown coverage. It's never taken as tested or as untested.
+3. Lines or branches whose report is missing are unknown, and never covered, flaky, lost or untested on that side.
 4. A line whose coverage varies between identical runs is set aside, and is never blamed on the change.
 5. No untested new line and no lost line goes unreported.
 6. A line is only ever compared with itself, wherever the edit or a declared move has put it.
@@ -23,7 +22,7 @@
 - A rewritten line is one removal and one addition, even if most of its text is the same.
 - One run that lacks a report on a file makes the whole file unknown on that side, whatever the other runs say.
 - An added line can be called untested with no earlier report, since it didn't exist then.
-- If a run reports on a file but leaves out a line that another run lists, it didn't cover that line.
+- A run that lists some of a file's lines didn't cover those that it leaves out, and likewise for branches.
 - With one run on a side, nothing there is flaky.
 - Flaky code, and untouched code that only one side lists, never change the verdict.
 - Hunks may come in any order. They're refused if they overlap, or if the untouched lines between them differ in number on the two sides.

@@ -61,7 +61,8 @@ demo/main.stet is a larger example, with branches and a function that moves to a
 - Add the counts of 0 too, since a line that isn't listed is taken not to be code. Use `add_file(path)` for a file that was measured and has no code.
 - Add the shards of one run to the same Run. As separate Runs, they'd look flaky.
 - Number each branch within its line, and not by the line that it jumps to, which an edit can shift. Spell paths exactly as the change does.
-- If a run's report is missing, pass an empty `Run.new()` in its place. Do that too if it lacks a shard, or the branches that the other runs have, since a part of a file's report is taken for all of it.
+- If a run's report is missing, pass an empty `Run.new()` in its place. Do that too if it lacks a shard, since some of a file's lines or branches are taken for all of them.
+- If a run lists none of a file's branches while another run on the same side lists some, its report on them is missing. They're unknown on that side, and the file's lines are still judged. The same goes for missing lines. Nothing is missing where no run on a side lists any.
 
 Input that contradicts itself is refused, with a `BadChange`, a `BadCount` or a `StaleReport` that says where.
 
@@ -71,7 +72,7 @@ Input that contradicts itself is refused, with a `BadChange`, a `BadCount` or a 
 | `report.verdict()` | `:needs_tests` if there's an untested addition or an indirect loss. Otherwise `:inconclusive` if a report is missing, or if a side has no report on any file (`report.is_unmeasured`), and else `:clean`. |
 | `report.untested_additions()` | The added lines and branches that no later run covered. |
 | `report.indirect_losses()` | The untouched or moved ones that every earlier run covered and no later run did. |
-| `report.missing_reports` | The files whose coverage is unknown, and the runs that lack them. |
+| `report.missing_reports` | Where coverage is unknown. Each has a `side`, a `path`, what it `lacks` (`:whole_file`, `:lines` or `:branches`, in that order) and the `runs` that lack it. A run that lacks the whole file is named for that alone. |
 | `report.summary()` | All of that as text. |
 | `report.lines`, `report.branches` | A `Breakdown`, with `entries`, `entries_in(category)`, `count(category)`, `effect(category)`, `total(side, coverage)` and `net_change()`. |
 
@@ -105,10 +106,10 @@ These hold for lines and for branches. Most are stated in proved.stet, and src/d
 
 **The findings**
 - The categories' effects add up exactly to the change in covered code, as counted in the runs themselves. Untouched or moved code is never put down as added or removed, and no other code as gained or lost.
-- Code is called a loss only if every earlier run covered it and no later run did. All such code is reported, at its new position, if every later run has a report on its file and at least one still lists it.
-- The untested additions are exactly the code with no old position that a later run lists and none covered, in files that every later run reported on.
-- Code whose file lacks a report is always in an unknown category. Code whose coverage varies is always in a flaky or an unknown one.
-- `missing_reports` has exactly the files that lack a report on a side where they're known to be, with the runs that lack it. A file is known if the change names it or a run on either side reports on it. An untouched file that every run leaves out is only noticed if you name it.
+- Code is called a loss only if every earlier run covered it and no later run did. All such code is reported, at its new position, if no later run lacks its report and at least one still lists it.
+- The untested additions are exactly the code with no old position that a later run lists and none covered, where no later run lacks its report.
+- A line is always in an unknown category if a run lacks its file, or lists none of that file's lines while another on its side lists some. So is a branch, by the same rule. Code whose coverage varies is always in a flaky or an unknown one.
+- `missing_reports` has exactly the files whose whole report, lines or branches are missing on a side where they're known to be, with the runs that lack each. A file is known if the change names it or a run on either side reports on it. An untouched file that every run leaves out is only noticed if you name it.
 
 **The verdict**
 - It's `:needs_tests` exactly when the runs show such a loss or such an untested addition.
@@ -116,7 +117,7 @@ These hold for lines and for branches. Most are stated in proved.stet, and src/d
 
 ## What's only tested
 - **The summary.** Those of generated projects are read back, to check that their ranges name exactly the findings, that their rows add up to "in all", and that their totals, verdict and missing reports are the report's. Fixed examples check the layout. Drawn file names check that none can forge a row, or put a control character in a summary or a refusal.
-- **The rest of a report:** the choice among the other categories, that nothing is listed twice, that lines and branches are kept apart, and the order of entries and of missing reports. Reports are compared with generated projects whose lines know their own history. Those include files that swap or reuse paths, empty runs, and reports missing on both sides.
+- **The rest of a report:** the choice among the other categories, that nothing is listed twice, that lines and branches are kept apart, and the order of entries and of missing reports. Reports are compared with generated projects whose lines know their own history. Those include files that swap or reuse paths, empty runs, runs with none of a file's lines or branches, and reports missing on both sides.
 - **Which file, hunk or move a `BadChange` blames.** Generated diffs are damaged, and checked against a reader that goes line by line. Fixed examples check the wording of each refusal.
 - **That diff_rules.stet reads a hunk as git means it.** test/git.stet has the real git compare 500 random edits, and checks every line's position against the files' text. Three examples have counts that were recorded from gcov, but no test runs a coverage tool.
 

@@ -40,6 +40,7 @@ pub type Entry = pairing.Entry
 pub type State = pairing.State
 pub type Coverage = runs.Coverage
 pub type MissingReport = missing.MissingReport
+pub type ReportPart = missing.ReportPart
 
 // The failures.
 pub type BadChange = changes.BadChange

@@ -6,10 +6,11 @@ import ./coverage {
 import ./src/diff_rules {
   Place, destination, is_consistent, is_in_move, is_line, is_named, opposite, place_of,
 }
-import ./src/missing { is_missing }
+import ./src/missing { ReportPart, is_missing }
 import ./src/pairing { carried_back, covered_count }
 import ./src/runs as counts {
-  always_ran, is_listed, is_reported, listed_points, never_ran, says_nothing, varies,
+  always_ran, coverage_of, is_known, is_listed, is_reported, listed_points, never_ran, says_nothing,
+  varies,
 }
 
 // A change is refused only if it contradicts itself, and runs only if one reports on a file that
@@ -182,8 +183,14 @@ pub proof fn every_loss_is_real(change: Change, before: [Run], after: [Run]) {
         and after.size > 0
         and (every run in before { run.ran(was.point) == true })
         and every run in after {
-          run.has_report(now.point.path) and run.ran(now.point) != true
+          run.has_counts(now.point.path, now.point.measure()) and run.ran(now.point) != true
         }
+    }
+  }
+
+  if compare(change, before, after) returns report {
+    prove every entry in report.indirect_losses() {
+      entry.after is some(now) and never_ran(now.point, after)
     }
   }
 }
@@ -251,7 +258,7 @@ pub proof fn doubt_is_never_a_finding(
   claim if compare(change, before, after) returns report {
     every entry in report.breakdown(measure).entries {
       if entry.state(side) is some(state) {
-        if not is_reported(state.point.path, runs) {
+        if not is_known(state.point, runs) {
           entry.category.is_unknown()
         } else if varies(state.point, runs) {
           entry.category.is_flaky() or entry.category.is_unknown()
@@ -313,8 +320,10 @@ pub proof fn missing_reports_decide_the_rest(change: Change, before: [Run], afte
   claim if compare(change, before, after) returns report and report.verdict() != :needs_tests {
     (report.verdict() == :inconclusive)
       == (says_nothing(before) or says_nothing(after) or any path: Text {
-        is_missing(change, :before, path, before, after)
-          or is_missing(change, :after, path, after, before)
+        any part: ReportPart {
+          is_missing(change, :before, path, part, before, after)
+            or is_missing(change, :after, path, part, after, before)
+        }
       })
   }
 }
@@ -379,6 +388,12 @@ pub proof fn half_a_report_is_unknown(
         }
       }
     }
+  }
+
+  prove not runs[silent].has_counts(listed.path, listed.measure())
+  prove not is_known(listed, runs)
+  prove every point: Point {
+    if are_alike(point, listed) { coverage_of(point, runs) == :unknown }
   }
 }
 

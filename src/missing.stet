@@ -2,11 +2,15 @@
 
 import ./change { Change, Side }
 import ./paths { printable }
-import ./runs { Run, is_reported, reported_paths }
+import ./runs { Measure, Run, is_reported, reported_paths }
 
-// A file whose coverage is unknown on one side. `runs` has the indexes of the runs that have no
-// report on it, and is empty if that side has no runs at all.
-pub data MissingReport { side: Side, path: Text, runs: List<Size> }
+// What a run can lack of a file. It lacks the lines, or the branches, if it reports on the file and
+// lists none of them, while another run on its side lists some.
+pub type ReportPart = whole_file | lines | branches
+
+// Part or all of a file's coverage is unknown on one side. `runs` has the indexes of the runs that
+// lack that part, and is empty if that side has no runs at all.
+pub data MissingReport { side: Side, path: Text, runs: List<Size>, lacks: ReportPart = :whole_file }
 
 // A run reports on a file that the change says isn't there, such as a deleted one. Either it ran on
 // other code, or the sides are swapped, and its lines would pass for additions or removals.
@@ -18,8 +22,8 @@ pub StaleReport is Shown {
   }
 }
 
-// Returns the files that a run on this side left out, in order of their paths. A run should report
-// on each file that the change names, and on each that any other run reports on.
+// Returns what the runs on this side left out, in order of path and then of part. A run should
+// report on each file that the change names, and on each that any other run reports on.
 pub fn missing_reports(
   change: Change,
   side: Side,
@@ -41,7 +45,7 @@ pub fn missing_reports(
     paths.has(path) == is_expected(change, side, path, runs, other_runs)
   }
 
-  paths.filter_map(path => missing_report(side, path, runs))
+  paths.flat_map(path => missing_parts(side, path, runs))
 }
 
 fn expected_paths(change: Change, side: Side, runs: [Run], other_runs: [Run]) -> Set<Text>
@@ -75,15 +79,45 @@ fn expected_paths(change: Change, side: Side, runs: [Run], other_runs: [Run]) ->
   expected
 }
 
-fn missing_report(side: Side, path: Str, runs: [Run]) -> MissingReport? {
-  claim (result is none) == is_reported(path, runs)
-  claim if result is some(missing) {
-    missing.side == side and missing.path == path and missing.names_its_runs(runs)
+fn missing_parts(side: Side, path: Str, runs: [Run]) -> List<MissingReport> {
+  claim every missing in result {
+    missing.side == side
+      and missing.path == path
+      and is_lacking(path, missing.lacks, runs)
+      and missing.names_its_runs(runs)
   }
 
-  if not runs.is_empty() and runs.all(run => run.has_report(path)) { return none }
+  claim every part: ReportPart {
+    if is_lacking(path, part, runs) {
+      any missing in result { missing.lacks == part }
+    }
+  }
+
+  if runs.is_empty() {
+    return [MissingReport { side, path, runs: [], lacks: :whole_file }]
+  }
+
+  ReportPart.all
+    .map(part => MissingReport { side, path, runs: runs_lacking(path, part, runs), lacks: part })
+    .filter(missing => not missing.runs.is_empty())
+}
+
+fn runs_lacking(path: Str, part: ReportPart, runs: [Run]) -> List<Size> {
+  claim every at: Size {
+    result.has(at) == (at < runs.size and lacks(runs[at], path, part, runs))
+  }
+
+  claim result.is_empty() == every run in runs { not lacks(run, path, part, runs) }
+
   indexes = List.filled_by(runs.size, at => Size(at))
-  MissingReport { side, path, runs: indexes.filter(at => not runs[at].has_report(path)) }
+  measure: Measure = match part {
+    :whole_file => return indexes.filter(at => not runs[at].has_report(path))
+    :lines => :lines
+    :branches => :branches
+  }
+
+  if not runs.any(run => run.has_counts(path, measure)) { return [] }
+  indexes.filter(at => runs[at].has_report(path) and not runs[at].has_counts(path, measure))
 }
 
 // The claims are written in terms of these definitions.
@@ -107,19 +141,32 @@ spec fn is_expected(change: Change, side: Side, path: Str, runs: [Run], other_ru
     and not is_absent(change, side, path)
 }
 
+spec fn lacks(run: Run, path: Str, part: ReportPart, runs: [Run]) -> Bool {
+  match part {
+    :whole_file => not run.has_report(path)
+    :lines => run.omits(path, :lines, runs)
+    :branches => run.omits(path, :branches, runs)
+  }
+}
+
+spec fn is_lacking(path: Str, part: ReportPart, runs: [Run]) -> Bool {
+  (runs.size == 0 and part == :whole_file) or any run in runs { lacks(run, path, part, runs) }
+}
+
 pub spec fn is_missing(
   change: Change,
   side: Side,
   path: Str,
+  part: ReportPart,
   runs: [Run],
   other_runs: [Run],
 ) -> Bool {
-  is_expected(change, side, path, runs, other_runs) and not is_reported(path, runs)
+  is_expected(change, side, path, runs, other_runs) and is_lacking(path, part, runs)
 }
 
 spec fn MissingReport.names_its_runs(self, runs: [Run]) -> Bool {
   every at: Size {
-    @runs.has(at) == (at < runs.size and not runs[at].has_report(@path))
+    @runs.has(at) == (at < runs.size and lacks(runs[at], @path, @lacks, runs))
   }
 }
 
@@ -133,12 +180,17 @@ pub spec fn lists_the_missing(
 ) -> Bool {
   (every missing in list {
     if missing.side == side {
-      is_missing(change, side, missing.path, runs, other_runs) and missing.names_its_runs(runs)
+      is_missing(change, side, missing.path, missing.lacks, runs, other_runs)
+        and missing.names_its_runs(runs)
     }
   })
     and every path: Text {
-      if is_missing(change, side, path, runs, other_runs) {
-        any missing in list { missing.side == side and missing.path == path }
+      every part: ReportPart {
+        if is_missing(change, side, path, part, runs, other_runs) {
+          any missing in list {
+            missing.side == side and missing.path == path and missing.lacks == part
+          }
+        }
       }
     }
 }

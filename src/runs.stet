@@ -29,14 +29,18 @@ pub BadCount is Shown {
 }
 
 // Whether each line and branch of one file ran.
-type FileReport = Map<(Int, Int?), Bool>
+type FileReport { lines: Map<Int, Bool> = Map(), branches: Map<(Int, Int), Bool> = Map() }
+  claim every line, _ in @lines { 1 <= line <= 1 << 56 }
+  claim every key, _ in @branches { 1 <= key.0 <= 1 << 56 }
+
+fn FileReport.ran(self, point: Point) -> Bool? {
+  branch = point.branch else return try @lines.get(point.line)
+  try @branches.get((point.line, branch))
+}
 
 // The report of one run of the whole test suite. A file that it says nothing of has unknown
 // coverage, so an empty Run stands for a run whose report is missing.
 pub type Run { files: Map<Text, FileReport> }
-  claim every _, file in @files {
-    every key, _ in file { 1 <= key.0 <= 1 << 56 }
-  }
 
 pub fn Run.new() -> Run {
   claim every path: Text { not result.has_report(path) }
@@ -52,7 +56,7 @@ pub fn Run.add_file(edit self, path: Str) {
 
   claim every point: Point { @ran(point) == (old self).ran(point) }
 
-  if not @files.has(path) { @files[path] = Map() }
+  if not @files.has(path) { @files[path] = FileReport {} }
 }
 
 // Records how often a line ran. Lines that never ran have to be added too, with a count of 0.
@@ -77,8 +81,12 @@ fn Run.add(edit self, point: Point, count: Int) fails BadCount {
   if LineNumber.of(point.line) is none { fail :no_such_line(point.path, point.line) }
   if count < 0 { fail :negative(point, count) }
   has_run = count > 0 or @ran(point) == true
-  edit file = @files.get_or_insert(point.path, Map())
-  file[(point.line, point.branch)] = has_run
+  edit file = @files.get_or_insert(point.path, FileReport {})
+  if point.branch is some(branch) {
+    file.branches[(point.line, branch)] = has_run
+  } else {
+    file.lines[point.line] = has_run
+  }
 }
 
 pub fn Run.has_report(self, path: Str) -> Bool { @files.has(path) }
@@ -86,7 +94,22 @@ pub fn Run.has_report(self, path: Str) -> Bool { @files.has(path) }
 // Returns whether a line or a branch ran, or none if the run doesn't list it.
 pub fn Run.ran(self, point: Point) -> Bool? {
   file = try @files.get(point.path)
-  try file.get((point.line, point.branch))
+  file.ran(point)
+}
+
+// Whether the run lists at least one line of a file, or at least one branch.
+pub fn Run.has_counts(self, path: Str, measure: Measure) -> Bool {
+  claim result == any point: Point {
+    point.path == path and point.measure() == measure and @ran(point) is not none
+  }
+
+  file = @files.get(path) else return false
+  prove every line, _ in file.lines { @ran(Point { path, line }) is not none }
+  prove every key, _ in file.branches {
+    @ran(Point { path, line: key.0, branch: key.1 }) is not none
+  }
+
+  if measure is :lines { not file.lines.is_empty() } else { not file.branches.is_empty() }
 }
 
 // Returns the files that at least one of the runs reported on.
@@ -140,23 +163,13 @@ fn add_file_points(edit points: Set<Point>, path: Str, file: FileReport, measure
   claim every point: Point {
     points.has(point)
       == ((old points).has(point)
-        or (point.measure() == measure
-          and point.path == path
-          and file.has((point.line, point.branch))))
+        or (point.measure() == measure and point.path == path and file.ran(point) is not none))
   }
 
-  for (line, branch), _ in file {
-    invariant every point: Point {
-      points.has(point)
-        == ((old points).has(point)
-          or (point.measure() == measure
-            and point.path == path
-            and file.has((point.line, point.branch))
-            and not _rest.has((point.line, point.branch))))
-    }
-
-    point = Point { path, line, branch }
-    if point.measure() == measure { points.add(point) }
+  if measure is :lines {
+    for line, _ in file.lines { points.add(Point { path, line }) }
+  } else {
+    for (line, branch), _ in file.branches { points.add(Point { path, line, branch }) }
   }
 }
 
@@ -165,20 +178,27 @@ pub type Coverage =
   | covered   // Every run covered it.
   | untested  // It's code, and no run covered it.
   | flaky     // Some runs covered it and some didn't.
-  | unknown   // There are no runs, or one of them has no report on its file.
+  | unknown   // There are no runs, or one of them lacks its file, or that file's lines or branches.
   | not_code  // Every run reported on its file, and none lists it.
 
 pub fn coverage_of(point: Point, runs: [Run]) -> Coverage {
-  claim (result == :unknown) == not is_reported(point.path, runs)
+  claim (result == :unknown) == not is_known(point, runs)
   claim (result == :covered) == always_ran(point, runs)
   claim (result == :untested) == never_ran(point, runs)
-  claim (result == :flaky) == (is_reported(point.path, runs) and varies(point, runs))
-  claim (result == :not_code) == (is_reported(point.path, runs) and not is_listed(point, runs))
+  claim (result == :flaky) == (is_known(point, runs) and varies(point, runs))
+  claim (result == :not_code) == (is_known(point, runs) and not is_listed(point, runs))
 
-  if runs.is_empty() or runs.any(run => not run.has_report(point.path)) { return :unknown }
+  if not are_complete(runs, point.path, point.measure()) { return :unknown }
   if runs.all(run => run.ran(point) == true) { return :covered }
   if runs.any(run => run.ran(point) == true) { return :flaky }
   if runs.any(run => run.ran(point) == false) { :untested } else { :not_code }
+}
+
+// Whether every run reports on a file, and either all of them have counts of this kind or none has.
+fn are_complete(runs: [Run], path: Str, measure: Measure) -> Bool {
+  if runs.is_empty() { return false }
+  runs.all(run => run.has_counts(path, measure))
+    or runs.all(run => run.has_report(path) and not run.has_counts(path, measure))
 }
 
 // The claims are written in terms of these definitions.
@@ -201,6 +221,18 @@ pub spec fn is_reported(path: Str, runs: [Run]) -> Bool {
   runs.size > 0 and every run in runs { run.has_report(path) }
 }
 
+// The run reports on a file, but has none of the lines, or none of the branches, that another has.
+pub spec fn Run.omits(self, path: Str, measure: Measure, runs: [Run]) -> Bool {
+  @has_report(path)
+    and not @has_counts(path, measure)
+    and any other in runs { other.has_counts(path, measure) }
+}
+
+pub spec fn is_known(point: Point, runs: [Run]) -> Bool {
+  is_reported(point.path, runs)
+    and every run in runs { not run.omits(point.path, point.measure(), runs) }
+}
+
 pub spec fn says_nothing(runs: [Run]) -> Bool {
   every run in runs {
     every path: Text { not run.has_report(path) }
@@ -216,9 +248,7 @@ pub spec fn always_ran(point: Point, runs: [Run]) -> Bool {
 }
 
 pub spec fn never_ran(point: Point, runs: [Run]) -> Bool {
-  is_reported(point.path, runs)
-    and is_listed(point, runs)
-    and every run in runs { run.ran(point) != true }
+  is_known(point, runs) and is_listed(point, runs) and every run in runs { run.ran(point) != true }
 }
 
 pub spec fn varies(point: Point, runs: [Run]) -> Bool {

@@ -25,9 +25,16 @@ test "one missing report makes coverage unknown, whatever the others say" {
 }
 
 test "a report that leaves a line out didn't cover it" {
+  var other_line = Run.new()
+  other_line.add_line("a.c", 2, each(0, 1))
+  expect coverage_of(first_line, [other_line]) == :not_code
+  expect coverage_of(first_line, [other_line, run_with(0)]) == :untested
+  expect coverage_of(first_line, [other_line, run_with(1)]) == :flaky
+}
+
+test "a report with no lines makes them unknown, if another has some" {
   expect coverage_of(first_line, [run_without_code()]) == :not_code
-  expect coverage_of(first_line, [run_without_code(), run_with(0)]) == :untested
-  expect coverage_of(first_line, [run_without_code(), run_with(1)]) == :flaky
+  expect coverage_of(first_line, [run_without_code(), run_with(each(0, 1))]) == :unknown
 }
 
 test "the shards of a run add up, however large their counts" {

@@ -85,10 +85,16 @@ fn Report.missing_rows(self) -> List<Text> {
 
 fn describe_missing(missing: MissingReport) -> Text {
   numbers = missing.runs.map(index => "{index + 1}").join(", ")
+  absence = match missing.lacks {
+    :whole_file => "not in"
+    :lines => "no lines in"
+    :branches => "no branches in"
+  }
+
   runs = match missing.runs.size {
     0 => "no runs"
-    1 => "not in run {numbers}"
-    else => "not in runs {numbers}"
+    1 => "{absence} run {numbers}"
+    else => "{absence} runs {numbers}"
   }
 
   "{printable(missing.path)}: {runs} {missing.side.name} the change"

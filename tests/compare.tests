@@ -84,8 +84,7 @@ test "an untouched file that every run leaves out is missed, if it's named with 
   expect report.verdict() == :inconclusive
 }
 
-// This is today's answer to an open question in NOTES.md.
-test "a run with a file's lines and none of its branches still counts as a report on it" {
+test "a run with no branches only lacks them if another on its own side has some" {
   lines_only = run_of([("a.c", "1")])
   var taken = run_of([("a.c", "1")]), skipped = run_of([("a.c", "1")])
   taken.add_branch("a.c", 1, 0, 1)
@@ -94,7 +93,7 @@ test "a run with a file's lines and none of its branches still counts as a repor
   dropped = compare(Change.new([]), [taken], [lines_only])
   expect dropped.branches.count(:excluded_covered) == 1 and dropped.verdict() == :clean
   mixed = compare(Change.new([]), [taken, lines_only], [skipped])
-  expect mixed.branches.count(:flaky) == 1 and mixed.verdict() == :clean
+  expect mixed.branches.count(:unknown) == 1 and mixed.verdict() == :inconclusive
 }
 
 test "an untested branch needs tests, though its line is covered" {

@@ -1,6 +1,6 @@
 // A run reports on a file, but without the lines or the branches that another run has.
 
-import coverage { Change, Run, compare }
+import coverage { Change, MissingReport, Run, compare }
 import ./helpers { branching_run, categories_of, rows_under, runs_of_a }
 
 test "a change doesn't pass because an earlier run has no branches" {
@@ -47,4 +47,24 @@ test "nothing is missing if a run has some of a file's branches, or if no run ha
   report = compare(Change.new([]), [both], [both, first_only])
   expect report.verdict() == :clean and report.missing_reports.is_empty()
   expect categories_of(report.branches) == [:still_covered, :covered_to_flaky]
+}
+
+test "missing lines leave the file's branches to be judged, and other files" {
+  var before = branching_run("1", [1])
+  before.add_line("b.c", 1, 1)
+  var after = [branching_run("0", [0]), branching_run("", [0])]
+  for edit run in after { run.add_line("b.c", 1, 0) }
+  report = compare(Change.new([]), [before], after)
+  expect rows_under(report.summary(), "Indirect losses") == ["b.c:1", "a.c:1 branch 0"]
+}
+
+test "new code isn't called untested where a run lacks it, and each run is named for what it lacks" {
+  after = [branching_run("0", []), branching_run("", []), Run.new(), branching_run("0", [0])]
+  report = compare(Change.new([:added("a.c")]), [], after)
+  expect report.untested_additions().is_empty()
+  expect report.missing_reports == [
+    MissingReport { side: :after, path: "a.c", runs: [2], lacks: :whole_file },
+    MissingReport { side: :after, path: "a.c", runs: [1], lacks: :lines },
+    MissingReport { side: :after, path: "a.c", runs: [0, 1], lacks: :branches },
+  ]
 }

@@ -1,8 +1,8 @@
 // Hands the package only the hunks and the counts of a drawn project, and checks that it works out
 // the history that each line really has.
 
-import coverage { Category, MissingReport, Point, Side }
-import ./worlds { Count, Fate, File, Gap, Plan, World, all_files, branches }
+import coverage { Category, Measure, MissingReport, Point, ReportPart, Side }
+import ./worlds { Blank, Count, Fate, File, Gap, Plan, World, all_files, branches }
 
 fn all_ran(counts: [Count]) -> Bool { counts.size > 0 and counts.all(count => count is :positive) }
 fn is_code(counts: [Count]) -> Bool { counts.any(count => count is not :unlisted) }
@@ -13,8 +13,8 @@ fn World.category(self, old_row: Int?, new_row: Int?, part: Int) -> Category? {
   now = @counts(new_row, :after, part)
   if not is_code(was) and not is_code(now) { return none }
 
-  if (old_row is some(at) and not @is_known(:before, @rows[at].file))
-      or (new_row is some(at) and not @is_known(:after, @rows[at].file)) {
+  if (old_row is some(at) and not @is_known(:before, @rows[at].file, part))
+      or (new_row is some(at) and not @is_known(:after, @rows[at].file, part)) {
     return if all_ran(was) {
       :covered_to_unknown
     } else if all_ran(now) {
@@ -71,8 +71,14 @@ fn World.missing_reports(self) -> List<MissingReport> {
     is_heard_of = @plan.fates[file] is not :untouched
       or Side.all.any(side => @runs_without(side, file).size < @run_count(side))
     for side in Side.all {
-      if @path(file, side) is some(path) and is_heard_of and not @is_known(side, file) {
+      path = @path(file, side) else continue
+      if is_heard_of and not @is_reported(side, file) {
         missing.push(MissingReport { side, path, runs: @runs_without(side, file) })
+      }
+
+      for (measure, lacks) in [(Measure.lines, ReportPart.lines), (:branches, :branches)] {
+        runs = @blank_runs(side, file, measure)
+        if not runs.is_empty() { missing.push(MissingReport { side, path, runs, lacks }) }
       }
     }
   }
@@ -111,6 +117,20 @@ test "it agrees when a run is empty, and the other side lacks a report too" (
     ]
     expect_agreement(Plan { ..plan, gaps }.world())
   }
+}
+
+test "it agrees when one of three runs has no lines of a file, and one has no branches" (
+  plan: Plan,
+  side: Side,
+  file: File,
+  is_same_run: Bool,
+) {
+  blanks: [Blank?; 3] = [
+    Blank { side, run: 1, file, measure: :lines },
+    Blank { side, run: if is_same_run { 1 } else { 0 }, file, measure: :branches },
+    plan.blanks[2],
+  ]
+  expect_agreement(Plan { ..plan, blanks, spare_runs: [[false; 3]; 2] }.world())
 }
 
 fn expect_agreement(world: World) {

@@ -67,6 +67,12 @@ fn missing_report_in(row: Str) -> MissingReport {
     side: Side.from_name(words[words.size - 3]) else panic("a row names its side"),
     path,
     runs: words.filter_map(word => word.trim_suffix(",").to_int()).map(run => Size(run - 1)),
+    lacks: match words {
+      ["not", "in", ..] | ["no", "runs", ..] => :whole_file
+      ["no", "lines", "in", ..] => :lines
+      ["no", "branches", "in", ..] => :branches
+      else => panic("a row says what's missing")
+    },
   }
 }
 

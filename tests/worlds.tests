@@ -1,7 +1,7 @@
 // Draws a small project in which every line knows its own history, with the hunks, moves and counts
 // that a caller would pass for it.
 
-import coverage { Change, FileChange, Hunk, Move, Position, Report, Run, Side, compare }
+import coverage { Change, FileChange, Hunk, Measure, Move, Position, Report, Run, Side, compare }
 
 // What the change does to a file. One that `reuses` a path takes one that another file gave up.
 pub type Fate = untouched | edited | deleted | added(reuses: Bool) | renamed(reuses: Bool)
@@ -29,10 +29,17 @@ pub data Row { file: File, edit_kind: Edit, before: [Counts; 3], after: [Counts;
 
 pub const branches: List<Int?> = [none, 0, 1]
 
+fn measure_of(part: Int) -> Measure {
+  if part == 0 { :lines } else { :branches }
+}
+
 pub type UpToThree = Int where 0 <= it <= 3
 
 // A run that has no report on one file, or on any.
 pub data Gap { side: Side, run: UpToThree, file: File? }
+
+// A run that lists none of one file's lines, or none of its branches.
+pub data Blank { side: Side, run: UpToThree, file: File, measure: Measure }
 
 // What's drawn. Each row comes with a number of repeats, so that neighbors are often alike.
 pub data Plan {
@@ -42,6 +49,7 @@ pub data Plan {
   reverses_lists: Bool,
   spare_runs: [[Bool; 3]; 2],
   gaps: [Gap?; 3],
+  blanks: [Blank?; 3],
 }
 
 pub fn Plan.world(self) -> World {
@@ -106,8 +114,32 @@ pub fn World.runs_without(self, side: Side, file: File) -> List<Size> {
   List.filled_by(@run_count(side), run => Size(run)).filter(run => not @has_report(side, run, file))
 }
 
-pub fn World.is_known(self, side: Side, file: File) -> Bool {
+pub fn World.is_reported(self, side: Side, file: File) -> Bool {
   @run_count(side) > 0 and @runs_without(side, file).is_empty()
+}
+
+// Returns the runs that report on a file and list none of its lines, or none of its branches, while
+// another run on their side lists at least one.
+pub fn World.blank_runs(self, side: Side, file: File, measure: Measure) -> List<Size> {
+  var listing = Set<Int>()
+  for at, row in @rows {
+    if row.file != file or not @is_on(row, side) { continue }
+    for part in 0..3 {
+      if measure_of(part) != measure { continue }
+      for run, count in @counts(at, side, part) {
+        if count is not :unlisted { listing.add(run) }
+      }
+    }
+  }
+
+  if listing.is_empty() { return [] }
+  List
+    .filled_by(@run_count(side), run => Size(run))
+    .filter(run => @has_report(side, run, file) and not listing.has(run))
+}
+
+pub fn World.is_known(self, side: Side, file: File, part: Int) -> Bool {
+  @is_reported(side, file) and @blank_runs(side, file, measure_of(part)).is_empty()
 }
 
 pub fn World.position(self, at: Int, side: Side) -> Position {
@@ -231,10 +263,9 @@ pub fn World.runs(self, side: Side) -> List<Run> {
 pub fn World.counts(self, at: Int?, side: Side, part: Int) -> List<Count> {
   row = @rows[at else return []]
   counts = if side is :before { row.before[part] } else { row.after[part] }
-  List.filled_by(@run_count(side), run => if @has_report(side, run, row.file) {
-    counts.in_run(run)
-  } else {
-    :unlisted
+  List.filled_by(@run_count(side), run => {
+    is_blank = @plan.blanks.has(Blank { side, run, file: row.file, measure: measure_of(part) })
+    if @has_report(side, run, row.file) and not is_blank { counts.in_run(run) } else { :unlisted }
   })
 }
 
