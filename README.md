@@ -69,7 +69,7 @@ Input that contradicts itself is refused, with a `BadChange`, a `BadCount` or a 
 ## What you get
 | Call | What it returns |
 |-|-|
-| `report.verdict()` | `:needs_tests` if there's an untested addition or an indirect loss. Otherwise `:inconclusive` if a report is missing, or if a side has no report on any file (`report.is_unmeasured`), and else `:clean`. |
+| `report.verdict()` | `:needs_tests` if there's an untested addition or an indirect loss. Otherwise `:inconclusive` if a report is missing, if a side has no report on any file (`report.is_unmeasured`), or if anything is in `excluded_covered` or `included_untested`, and else `:clean`. |
 | `report.untested_additions()` | The added lines and branches that no later run covered. |
 | `report.indirect_losses()` | The untouched or moved ones that every earlier run covered and no later run did. |
 | `report.missing_reports` | Where coverage is unknown. Each has a `side`, a `path`, what it `lacks` (`:whole_file`, `:lines` or `:branches`, in that order) and the `runs` that lack it. A run that lacks the whole file is named for that alone. |
@@ -88,6 +88,8 @@ An `Entry` is one line or branch, with its category, and its position and covera
 | Lacks a report on either side | `unknown_to_covered` | `covered_to_unknown` | `unknown` |
 
 Where several rows fit, the lowest applies.
+
+A person has to look at `excluded_covered` and `included_untested`. An inline function may have lost its last caller, or `#if 1` may have switched on untested code, and counts can't tell those from a harmless exclusion comment.
 
 A project with a million lines and half a million branches, run three times on each side, takes about 5 seconds and 1 GB, including the runs themselves.
 
@@ -113,10 +115,11 @@ These hold for lines and for branches. Most are stated in proved.stet, and src/d
 
 **The verdict**
 - It's `:needs_tests` exactly when the runs show such a loss or such an untested addition.
-- Otherwise it's `:clean` exactly when no report is missing and each side reports on something. So a change can't pass if a side has no runs, or if any run is empty. Nor can a file that the earlier runs reported on drop out of the later ones and pass, even if it's untouched.
+- Otherwise it's `:clean` exactly when no report is missing, each side reports on something, and no untouched or moved code went from covered to unlisted, or from unlisted to untested. So a change can't pass if a side has no runs, or if any run is empty. Nor can a file that the earlier runs reported on drop out of the later ones and pass, even if it's untouched.
+- In a `:clean` change, any untouched or moved code that every earlier run covered is still covered by at least one later run.
 
 ## What's only tested
-- **The summary.** Those of generated projects are read back, to check that their ranges name exactly the findings, that their rows add up to "in all", and that their totals, verdict and missing reports are the report's. Fixed examples check the layout. Drawn file names check that none can forge a row, or put a control character in a summary or a refusal.
+- **The summary.** Those of generated projects are read back, to check that their ranges name exactly the findings, that their rows add up to "in all", and that their totals, headline and missing reports are the report's. Fixed examples check the layout. Drawn file names check that none can forge a row, or put a control character in a summary or a refusal.
 - **The rest of a report:** the choice among the other categories, that nothing is listed twice, that lines and branches are kept apart, and the order of entries and of missing reports. Reports are compared with generated projects whose lines know their own history. Those include files that swap or reuse paths, empty runs, runs with none of a file's lines or branches, and reports missing on both sides.
 - **Which file, hunk or move a `BadChange` blames.** Generated diffs are damaged, and checked against a reader that goes line by line. Fixed examples check the wording of each refusal.
 - **That diff_rules.stet reads a hunk as git means it.** test/git.stet has the real git compare 500 random edits, and checks every line's position against the files' text. Three examples have counts that were recorded from gcov, but no test runs a coverage tool.

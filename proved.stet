@@ -315,16 +315,113 @@ pub proof fn findings_decide_the_verdict(change: Change, before: [Run], after: [
   }
 }
 
-// Any other change is clean exactly when no report is missing.
-pub proof fn missing_reports_decide_the_rest(change: Change, before: [Run], after: [Run]) {
+// Code that the change kept was covered and is no longer listed, or wasn't listed and is untested.
+spec fn is_one_sided(change: Change, before: [Run], after: [Run], was: Point, now: Point) -> Bool {
+  becomes(change, was, now)
+    and ((always_ran(was, before) and is_known(now, after) and not is_listed(now, after))
+      or (is_known(was, before) and not is_listed(was, before) and never_ran(now, after)))
+}
+
+spec fn shows_one_sided_code(report: Report) -> Bool {
+  (any entry in report.lines.entries { entry.category is :excluded_covered | :included_untested })
+    or any entry in report.branches.entries {
+      entry.category is :excluded_covered | :included_untested
+    }
+}
+
+proof fn one_sided_code_is_shown(
+  change: Change,
+  before: [Run],
+  after: [Run],
+  was: Point,
+  now: Point,
+) {
+  require is_one_sided(change, before, after, was, now)
+
+  claim if compare(change, before, after) returns report { shows_one_sided_code(report) }
+
+  carried_back(was, :before, change)
+  if compare(change, before, after) returns report {
+    entries = report.breakdown(now.measure()).entries
+    prove any entry in entries { entry.state(:after)?.point == now }
+    if entries.first_where(entry => entry.state(:after)?.point == now) is some(found) {
+      prove found.category is :excluded_covered | :included_untested
+    }
+  }
+}
+
+// Any other change is clean exactly when each side measured something, no report is missing, and no
+// code is one-sided.
+pub proof fn gaps_decide_the_rest(change: Change, before: [Run], after: [Run]) {
+  spec lacks_a_report = any path: Text {
+    any part: ReportPart {
+      is_missing(change, :before, path, part, before, after)
+        or is_missing(change, :after, path, part, after, before)
+    }
+  }
+
+  spec has_one_sided_code = any was: Point {
+    any now: Point { is_one_sided(change, before, after, was, now) }
+  }
+
   claim if compare(change, before, after) returns report and report.verdict() != :needs_tests {
     (report.verdict() == :inconclusive)
-      == (says_nothing(before) or says_nothing(after) or any path: Text {
-        any part: ReportPart {
-          is_missing(change, :before, path, part, before, after)
-            or is_missing(change, :after, path, part, after, before)
+      == (says_nothing(before) or says_nothing(after) or lacks_a_report or has_one_sided_code)
+  }
+
+  if compare(change, before, after) returns report {
+    prove report.missing_reports.is_empty() == not lacks_a_report
+    prove every was: Point {
+      every now: Point {
+        if is_one_sided(change, before, after, was, now) { shows_one_sided_code(report) }
+      }
+    } by {
+      one_sided_code_is_shown(change, before, after, was, now)
+    }
+
+    prove every measure: Measure {
+      every entry in report.breakdown(measure).entries {
+        if entry.category is :excluded_covered | :included_untested {
+          entry.before is some(was)
+            and entry.after is some(now)
+            and is_one_sided(change, before, after, was.point, now.point)
         }
-      })
+      }
+    }
+
+    prove shows_one_sided_code(report) == has_one_sided_code
+  }
+}
+
+// Whoever merges a clean change can rely on this, whatever the reports leave out: if it keeps code
+// that every earlier run covered, then some later run covered that code too.
+pub proof fn a_clean_change_keeps_code_tested(
+  change: Change,
+  before: [Run],
+  after: [Run],
+  was: Point,
+  now: Point,
+) {
+  require becomes(change, was, now), every run in before { run.ran(was) == true }
+
+  claim if compare(change, before, after) returns report and report.verdict() == :clean {
+    any run in after { run.ran(now) == true }
+  }
+
+  if compare(change, before, after) returns report and report.verdict() == :clean {
+    prove always_ran(was, before)
+    prove every part: ReportPart {
+      not is_missing(change, :after, now.path, part, after, before)
+    }
+
+    prove change.paths(:after).has(now.path)
+      or (now.path == was.path and not change.paths(:before).has(was.path))
+    prove not is_missing(change, :after, now.path, :whole_file, after, before)
+    prove not is_missing(change, :after, now.path, :lines, after, before)
+    prove not is_missing(change, :after, now.path, :branches, after, before)
+    prove is_known(now, after)
+    if never_ran(now, after) { every_loss_is_reported(change, before, after, was, now) }
+    if not is_listed(now, after) { one_sided_code_is_shown(change, before, after, was, now) }
   }
 }
 

@@ -30,6 +30,10 @@ pub fn Category.is_unknown(self) -> Bool {
   self is :unknown | :unknown_to_covered | :covered_to_unknown
 }
 
+// Covered code dropped out of the reports, or untested code came into them. Counts can't tell that
+// from a harmless exclusion comment, so a person has to look.
+internal fn Category.needs_a_look(self) -> Bool { self is :excluded_covered | :included_untested }
+
 // A side's coverage is none if the line isn't there. What's code on neither side has no category.
 pub table categorize(before: Coverage?, after: Coverage?) -> Category? {
   :unknown          | :covered          => :unknown_to_covered

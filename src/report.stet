@@ -42,7 +42,7 @@ fn Report.entries_in(self, category: Category) -> List<Entry> {
 
 pub type Verdict =
   | needs_tests   // There's an untested addition or an indirect loss.
-  | inconclusive  // None was found, but a missing report could be hiding one.
+  | inconclusive  // None was found, but a missing report or one-sided code could be hiding one.
   | clean         // There's none, apart from flaky code, which is set aside.
 
 pub fn Report.verdict(self) -> Verdict {
@@ -50,5 +50,12 @@ pub fn Report.verdict(self) -> Verdict {
     return :needs_tests
   }
 
-  if @missing_reports.is_empty() and not @is_unmeasured { :clean } else { :inconclusive }
+  if @lacks_reports() or @has_one_sided_code() { :inconclusive } else { :clean }
+}
+
+fn Report.lacks_reports(self) -> Bool { @is_unmeasured or not @missing_reports.is_empty() }
+
+fn Report.has_one_sided_code(self) -> Bool {
+  @lines.entries.any(entry => entry.category.needs_a_look())
+    or @branches.entries.any(entry => entry.category.needs_a_look())
 }

@@ -4,7 +4,7 @@ part of report
 
 pub fn Report.summary(self) -> Text {
   sections: List<Text> = [
-    @verdict().headline(),
+    @headline(),
     @findings("Untested additions", entry => entry.category is :added_untested),
     @findings("Indirect losses", entry => entry.category is :lost),
     @findings("Newly measured, and untested", entry => entry.category is :included_untested),
@@ -21,10 +21,13 @@ pub fn Report.summary(self) -> Text {
   sections.filter(text => not text.is_empty()).join("\n\n")
 }
 
-table Verdict.headline(self) -> Str {
-  :needs_tests  => "This change needs tests."
-  :inconclusive => "Some reports are missing, so this change may need tests."
-  :clean        => "No untested additions or indirect losses."
+fn Report.headline(self) -> Text {
+  match @verdict() {
+    :needs_tests => "This change needs tests."
+    :inconclusive if @lacks_reports() => "Some reports are missing, so this change may need tests."
+    :inconclusive => "Some code was measured on one side only, so this change may need tests."
+    :clean => "No untested additions or indirect losses."
+  }
 }
 
 // A section with no rows is left out.

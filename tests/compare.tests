@@ -91,7 +91,8 @@ test "a run with no branches only lacks them if another on its own side has some
   skipped.add_branch("a.c", 1, 0, 0)
 
   dropped = compare(Change.new([]), [taken], [lines_only])
-  expect dropped.branches.count(:excluded_covered) == 1 and dropped.verdict() == :clean
+  expect dropped.branches.count(:excluded_covered) == 1 and dropped.verdict() == :inconclusive
+  expect dropped.missing_reports.is_empty()
   mixed = compare(Change.new([]), [taken, lines_only], [skipped])
   expect mixed.branches.count(:unknown) == 1 and mixed.verdict() == :inconclusive
 }

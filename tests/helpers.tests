@@ -1,5 +1,10 @@
 import coverage { Breakdown, Category, Run }
 
+pub const missing_headline = "Some reports are missing, so this change may need tests."
+
+pub const one_sided_headline =
+  "Some code was measured on one side only, so this change may need tests."
+
 // Each character of a file's text is the count of a line, or a space if that line isn't code.
 pub fn run_of(files: [(Str, Str)]) -> Run {
   var run = Run.new()

@@ -187,10 +187,11 @@ fn expect_agreement(world: World) {
     )
   )
   has_finding = expected.any(outline => outline.2 is :lost | :added_untested)
+  is_one_sided = expected.any(outline => outline.2 is :excluded_covered | :included_untested)
   expect report.verdict()
     == if has_finding {
       :needs_tests
-    } else if missing.is_empty() and is_measured {
+    } else if missing.is_empty() and is_measured and not is_one_sided {
       :clean
     } else {
       :inconclusive

@@ -2,7 +2,7 @@
 // entries, which model.tests checks in turn.
 
 import coverage { Category, Coverage, Entry, MissingReport, Point, Position, Side }
-import ./helpers { rows_under }
+import ./helpers { missing_headline, one_sided_headline, rows_under }
 import ./worlds { Plan }
 
 fn number(text: Str) -> Int { text.to_int() else panic("that's not a number") }
@@ -88,7 +88,7 @@ test "a summary gives the verdict and the missing reports" (plan: Plan) {
 
   expect summary.lines()[0] == match report.verdict() {
     :needs_tests => "This change needs tests."
-    :inconclusive => "Some reports are missing, so this change may need tests."
+    :inconclusive => if rows.is_empty() { one_sided_headline } else { missing_headline }
     :clean => "No untested additions or indirect losses."
   }
 }
