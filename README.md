@@ -61,8 +61,9 @@ demo/main.stet is a larger example, with branches and a function that moves to a
 - Add the counts of 0 too, since a line that isn't listed is taken not to be code. Use `add_file(path)` for a file that was measured and has no code.
 - Add the shards of one run to the same Run. As separate Runs, they'd look flaky.
 - Number each branch within its line, and not by the line that it jumps to, which an edit can shift. Spell paths exactly as the change does.
+- Branches are matched by their line and number. If a tool renumbers an untouched line's branches, as gcov does when a macro gains a condition, the wrong ones are compared and a new one can be called a loss.
 - If a run's report is missing, pass an empty `Run.new()` in its place. Do that too if it lacks a shard, since some of a file's lines or branches are taken for all of them.
-- If a run lists none of a file's branches while another run on the same side lists some, its report on them is missing. They're unknown on that side, and the file's lines are still judged. The same goes for missing lines. Nothing is missing where no run on a side lists any.
+- If a run lists none of a file's branches while another run on the same side lists some, its report on them is missing. They're unknown on that side, and the file's lines are still judged. The same goes for missing lines. Nothing is missing where no run on a side lists any, so new code's branches go unnoticed if no later run records them.
 
 Input that contradicts itself is refused, with a `BadChange`, a `BadCount` or a `StaleReport` that says where.
 
