@@ -410,16 +410,16 @@ pub proof fn a_clean_change_keeps_code_tested(
 
   if compare(change, before, after) returns report and report.verdict() == :clean {
     prove always_ran(was, before)
-    prove every part: ReportPart {
-      not is_missing(change, :after, now.path, part, after, before)
-    }
 
+    // The later runs owe a report on its file, and none is missing.
     prove change.paths(:after).has(now.path)
       or (now.path == was.path and not change.paths(:before).has(was.path))
     prove not is_missing(change, :after, now.path, :whole_file, after, before)
     prove not is_missing(change, :after, now.path, :lines, after, before)
     prove not is_missing(change, :after, now.path, :branches, after, before)
     prove is_known(now, after)
+
+    // So if none of them covered it, it would be a loss or one-sided.
     if never_ran(now, after) { every_loss_is_reported(change, before, after, was, now) }
     if not is_listed(now, after) { one_sided_code_is_shown(change, before, after, was, now) }
   }

@@ -91,8 +91,10 @@ fn blocks_between(old_path: Str, new_path: Str, sorted: [Replacement]) -> List<B
       every block in blocks { is_untouched(block, old_path, new_path, hunks) }
     }
 
-    // On both sides, the blocks so far hold every untouched line above this gap.
+    // The blocks so far hold every untouched old line above this gap.
     invariant fill_up_to(blocks, hunks, :before, start.line)
+
+    // They hold every such new line too.
     invariant fill_up_to(blocks, hunks, :after, target.line)
 
     proof gap_is_untouched(hunks, at)
