@@ -56,7 +56,10 @@ pub fn pair_up(change: Change, before: [Run], after: [Run], measure: Measure) ->
   }
 
   proof each_is_counted_once(old_points.keys(), new_points.keys(), change, after)
-  prove every point in unpaired { not is_covered_across(point, :after, change, before) }
+  prove every point in unpaired { not is_covered_across(point, :after, change, before) } by {
+    covered_origin_is_listed(point, change, before, measure)
+  }
+
   prove unpaired.count(point => is_covered_across(point, :after, change, before)) == 0
   prove unpaired.count(point => always_ran(point, after)) == new_points.keys()
     .count(point => always_ran(point, after) and not comes_from(point, old_points.keys(), change))

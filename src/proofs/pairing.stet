@@ -16,6 +16,12 @@ spec fn comes_from(point: Point, olds: [Point], change: Change) -> Bool {
   carried(point, :after, change) is some(origin) and olds.has(origin)
 }
 
+proof fn covered_origin_is_listed(point: Point, change: Change, before: [Run], measure: Measure) {
+  claim if point.measure() == measure and is_covered_across(point, :after, change, before) {
+    comes_from(point, listed_points(before, measure).keys(), change)
+  }
+}
+
 spec fn are_distinct(points: [Point]) -> Bool {
   every j in 0..points.size {
     every i in 0..j { points[i] != points[j] }
