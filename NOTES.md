@@ -1,7 +1,7 @@
 # Notes
 
 ## Open questions
-None.
+- Should `git diff --no-index old new` be read? It gives each file two paths, with no `rename` or `copy` line. For now it's refused, as headers that disagree on a path: read as renames, its paths wouldn't match reports whose roots were taken off.
 
 ## Rules that must always hold
 1. The gains and losses add up exactly to the change in covered lines, and likewise for branches.
@@ -11,8 +11,11 @@ None.
 5. No untested new line and no lost line goes unreported.
 6. A line is only ever compared with itself, wherever the edit or a declared move has put it.
 7. A change is `:clean` exactly when it has no loss, no untested addition, no missing report, no side that measured nothing, and nothing in `excluded_covered` or `included_untested`.
-8. Input is refused only if it contradicts itself, or has a number that's out of range.
+8. Input is refused only if it contradicts itself, has a number that's out of range, or is text that isn't a git diff or an LCOV report.
 9. The summary's ranges name exactly the findings, whatever the files are called, and its rows add up to "in all".
+10. An LCOV report is read whole, just as if its counts had been added one by one, or it's refused and the run is left as it was.
+11. In an edited or renamed file, exactly the diff's `-` lines are removed and its `+` lines added, whatever the context.
+12. No text crashes either reader, and their time grows in step with its size.
 
 ## Other rules
 - A rewritten line is one removal and one addition, even if most of its text is the same.
@@ -31,3 +34,11 @@ None.
 - Lines are numbered from 1, up to 2^56, and a negative count is refused. A file's length isn't known, so a line past its end isn't noticed.
 - If a path has a line break or another character that's unsafe to print, the summary and the refusals show those characters, and that path's backslashes, as `\xHH`. Entries and failures hold the path as it was given.
 - The summary counts runs from 1, and `MissingReport.runs` has indexes from 0. The summary doesn't list flaky code that the change removed.
+- A refusal of a diff or a report counts lines from 1, and quotes none of the text.
+- A file's headers have to be in git's order, but its `index` and `similarity index` lines may be left out. A path with a control character, `"` or `\` has to be quoted, as git does.
+- In a diff's text, a hunk is refused if it changes nothing, is out of order, or isn't where the earlier ones put it. A file that's there twice is left for `Change.new` to refuse.
+- An empty line in a hunk is context, as `diff.suppressBlankEmpty` prints it. `--binary` patches are read as binary files.
+- A binary file that's renamed and changed is deleted under its old path and added under its new one.
+- A rename or a change of mode needs no hunks even if its headers say that the contents changed, since `git diff -w` prints that.
+- In a report, only the paths have to be UTF-8. A path is empty if nothing is left once the root and one `./` are off. An empty root is no root, and only `/` separates folders.
+- In a report, a line of only whitespace is blank, a number is only digits, and a branch's block and name may be anything, even empty.
