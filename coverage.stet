@@ -13,6 +13,7 @@ import ./src/breakdown { break_down }
 import ./src/categories
 import ./src/change as changes
 import ./src/hunks
+import ./src/lcov
 import ./src/missing { is_stale, lists_the_missing, missing_reports }
 import ./src/pairing
 import ./src/report
@@ -45,6 +46,8 @@ pub type ReportPart = missing.ReportPart
 // The failures.
 pub type BadChange = changes.BadChange
 pub type BadCount = runs.BadCount
+pub type BadReport = lcov.BadReport
+pub type ReportProblem = lcov.ReportProblem
 pub type StaleReport = missing.StaleReport
 
 // Compares runs of the test suite from before a change with runs from after it. The runs on a side

@@ -1,5 +1,6 @@
 // The execution counts of test runs, and what several identical runs say together.
 
+import ./lcov { BadReport, Record, records_in }
 import ./paths { printable }
 
 // A line, or one of the branches on it.
@@ -16,6 +17,9 @@ pub fn Point.measure(self) -> Measure {
 
 // A file can't have more lines than the largest text has bytes.
 pub type LineNumber = Size where it >= 1
+
+// Whether a line of some file, or one of the branches on it, ran.
+pub data Count { line: LineNumber, branch: Int?, has_run: Bool }
 
 pub type BadCount = no_such_line(path: Text, line: Int) | negative(at: Point, count: Int)
 
@@ -36,6 +40,15 @@ type FileReport { lines: Map<Int, Bool> = Map(), branches: Map<(Int, Int), Bool>
 fn FileReport.ran(self, point: Point) -> Bool? {
   branch = point.branch else return try @lines.get(point.line)
   try @branches.get((point.line, branch))
+}
+
+fn FileReport.add(edit self, count: Count) {
+  if count.branch is some(branch) {
+    key = (count.line, branch)
+    @branches[key] = count.has_run or @branches.get(key) == true
+  } else {
+    @lines[count.line] = count.has_run or @lines.get(count.line) == true
+  }
 }
 
 // The report of one run of the whole test suite. A file that it says nothing of has unknown
@@ -78,15 +91,23 @@ pub fn Run.add_branch(edit self, path: Str, line: Int, branch: Int, count: Int) 
 fn Run.add(edit self, point: Point, count: Int) fails BadCount {
   claim @has_recorded(point, count, old self, succeeds)
 
-  if LineNumber.of(point.line) is none { fail :no_such_line(point.path, point.line) }
+  line = LineNumber.of(point.line) else fail :no_such_line(point.path, point.line)
   if count < 0 { fail :negative(point, count) }
-  has_run = count > 0 or @ran(point) == true
   edit file = @files.get_or_insert(point.path, FileReport {})
-  if point.branch is some(branch) {
-    file.branches[(point.line, branch)] = has_run
-  } else {
-    file.lines[point.line] = has_run
-  }
+  file.add(Count { line, branch: point.branch, has_run: count > 0 })
+}
+
+// Adds all the records of an LCOV report, or none if it's refused. Records for the same file add up
+// as shards do. `root` is the folder that was measured, and is taken off the paths inside it.
+pub fn Run.add_lcov(edit self, text: [u8], root: Str = "") fails BadReport {
+  records = records_in(text, root)
+  for record in records { @add_record(record) }
+}
+
+// The file is looked up just once, or a long path would be hashed again for each count.
+fn Run.add_record(edit self, record: Record) {
+  edit file = @files.get_or_insert(record.path, FileReport {})
+  for count in record.counts { file.add(count) }
 }
 
 pub fn Run.has_report(self, path: Str) -> Bool { @files.has(path) }

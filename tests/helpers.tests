@@ -27,6 +27,9 @@ pub fn branching_run(lines: Str, branches: [Int]) -> Run {
   run
 }
 
+// An LCOV text, from one in which ` | ` stands for a line break.
+pub fn lcov(text: Str) -> Text { text.replace(" | ", "\n") }
+
 pub fn categories_of(breakdown: Breakdown) -> List<Category> {
   breakdown.entries.map(entry => entry.category)
 }
