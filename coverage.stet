@@ -2,6 +2,7 @@
 // untouched code lost its tests.
 //
 // Describe the edit as a Change, put the counts of each test run in a Run, and call `compare`.
+// `read_diff` and `Run.add_lcov` read those from what git and coverage tools print.
 
 pub module
 
@@ -12,6 +13,8 @@ import ./src/blocks
 import ./src/breakdown { break_down }
 import ./src/categories
 import ./src/change as changes
+import ./src/diff
+import ./src/diff_lines
 import ./src/hunks
 import ./src/lcov
 import ./src/missing { is_stale, lists_the_missing, missing_reports }
@@ -46,9 +49,15 @@ pub type ReportPart = missing.ReportPart
 // The failures.
 pub type BadChange = changes.BadChange
 pub type BadCount = runs.BadCount
+pub type BadDiff = diff_lines.BadDiff
+pub type DiffProblem = diff_lines.DiffProblem
 pub type BadReport = lcov.BadReport
 pub type ReportProblem = lcov.ReportProblem
 pub type StaleReport = missing.StaleReport
+
+// Reads what `git diff` prints, with any amount of context. Returns its files in the diff's order,
+// for `Change.new`.
+pub fn read_diff(text: [u8]) -> List<FileChange> fails BadDiff { diff.files_in(text) }
 
 // Compares runs of the test suite from before a change with runs from after it. The runs on a side
 // should be repeats of the same tests on the same code, since what varies among them is set aside.

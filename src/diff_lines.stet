@@ -23,8 +23,6 @@ pub BadDiff is Shown {
   fn text(self) -> Text { "line {@line} of the diff: {@reason.words}" }
 }
 
-pub const file_header = "diff --git "
-
 // A refusal blames the last line that was taken, so check each one before taking the next.
 pub type DiffLines { pub readonly all: List<[u8]>, pub readonly taken: Size }
   where taken <= all.size
@@ -37,8 +35,28 @@ pub fn DiffLines.next(edit self) -> [u8] fails DiffProblem {
   @all[@taken - 1]
 }
 
+// Takes the next line, which has to start with `name`, and returns the rest of it.
+pub fn DiffLines.next_field(edit self, name: Str) -> [u8] fails DiffProblem {
+  from self
+
+  @next().strip_prefix(name) else fail :unexpected_line
+}
+
+// Takes the next line if it starts with `name`, and returns whether it did.
+pub fn DiffLines.skip_field(edit self, name: Str, is_valid: fn([u8]) -> Bool) -> Bool
+    fails DiffProblem {
+  if not @next_starts_with(name) { return false }
+  if not is_valid(@next_field(name)) { fail :unexpected_line }
+  true
+}
+
+pub fn DiffLines.next_starts_with(self, start: Str) -> Bool {
+  @all.get(@taken) is some(line) and line.starts_with(start)
+}
+
 pub fn DiffLines.are_all_taken(self) -> Bool { @taken == @all.size }
 
+// A combined diff counts as the next file too, so that it's refused for what it is.
 pub fn DiffLines.are_between_files(self) -> Bool {
-  @are_all_taken() or @all[@taken].starts_with(file_header)
+  @are_all_taken() or @next_starts_with("diff --")
 }

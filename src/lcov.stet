@@ -1,6 +1,6 @@
 // Reads the records of an LCOV report.
 
-import ./lines { is_number, lines_of }
+import ./lines { lines_of }
 import ./runs { Count, LineNumber }
 
 pub table ReportProblem | words: Str {
@@ -125,6 +125,6 @@ fn line_number(field: [u8]) -> LineNumber fails ReportProblem {
 
 // A count may be too large for an Int, and a run only keeps whether it's 0.
 fn is_above_zero(count: [u8]) -> Bool fails ReportProblem {
-  if not is_number(count) { fail :bad_count }
+  if count.is_empty() or not count.all(byte => byte.is_digit()) { fail :bad_count }
   count.any(digit => digit != '0')
 }

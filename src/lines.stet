@@ -5,8 +5,3 @@ pub fn lines_of(text: [u8]) -> List<[u8]> {
   if text.is_empty() { return [] }
   (text.strip_suffix("\n") else text).split('\n').list()
 }
-
-// Whether a field is a decimal number, of any size.
-pub fn is_number(field: [u8]) -> Bool {
-  not field.is_empty() and field.all(byte => byte.is_digit())
-}

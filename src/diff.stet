@@ -1,0 +1,120 @@
+// Reads what `git diff` prints, a file at a time.
+
+import ./change { FileChange, Side }
+import ./diff_hunks { read_hunks }
+import ./diff_lines { BadDiff, DiffLines, DiffProblem }
+import ./diff_paths { check_paths, paths_in, repeated_path, unquoted }
+import ./hunks { Hunk }
+
+pub fn files_in(text: [u8]) -> List<FileChange> fails BadDiff {
+  var diff = DiffLines.new(text), files = List<FileChange>()
+  while not diff.are_all_taken() {
+    more = read_file(edit diff) catch reason { fail BadDiff { line: diff.taken, reason } }
+    files.append(more)
+  }
+
+  files
+}
+
+type Kind = added | deleted | edited | new_mode | renamed | copied
+
+// What a file's headers say. The paths are the same unless it's renamed or copied.
+data Headers { kind: Kind, old_path: Text, new_path: Text }
+
+fn Headers.changes(self, take hunks: List<Hunk>) -> List<FileChange> {
+  match @kind {
+    :added | :copied => [:added(@new_path)]
+    :deleted => [:deleted(@old_path)]
+    :new_mode if hunks.is_empty() => []
+    :edited | :new_mode => [:edited(@new_path, hunks)]
+    :renamed => [:renamed(@old_path, @new_path, hunks)]
+  }
+}
+
+table Kind.absent_side(self) -> Side? {
+  :added   => :before
+  :deleted => :after
+  else     => none
+}
+
+// What git calls the file on one side, in the lines that introduce its contents.
+fn Headers.label(self, side: Side) -> Text {
+  if @kind.absent_side() == side { return "/dev/null" }
+  if side is :before { "a/{@old_path}" } else { "b/{@new_path}" }
+}
+
+fn read_file(edit diff: DiffLines) -> List<FileChange> fails DiffProblem {
+  headers = read_headers(edit diff)
+  _ = diff.skip_field("index ", is_index)
+  if headers.kind != :edited and diff.are_between_files() { return headers.changes([]) }
+
+  check_label(diff.next_field("--- "), headers.label(:before))
+  check_label(diff.next_field("+++ "), headers.label(:after))
+  headers.changes(read_hunks(edit diff, headers.kind.absent_side()))
+}
+
+fn read_headers(edit diff: DiffLines) -> Headers fails DiffProblem {
+  line = diff.next()
+  if line.starts_with("diff --cc ") or line.starts_with("diff --combined ") { fail :combined_diff }
+  names = line.strip_prefix("diff --git ") else fail :unexpected_line
+  check_paths(names)
+
+  if diff.skip_field("new file mode ", is_mode) { return with_one_path(:added, names) }
+  if diff.skip_field("deleted file mode ", is_mode) { return with_one_path(:deleted, names) }
+  has_new_mode = diff.skip_field("old mode ", is_mode)
+  if has_new_mode and not is_mode(diff.next_field("new mode ")) { fail :unexpected_line }
+
+  is_similar = diff.skip_field("similarity index ", is_percentage)
+  if diff.next_starts_with("copy from ") { return read_two_paths(edit diff, :copied, names) }
+  if is_similar or diff.next_starts_with("rename from ") {
+    return read_two_paths(edit diff, :renamed, names)
+  }
+
+  if repeated_path(names) is none {
+    _ = diff.next()  // This could have begun a rename, so it's the first line that can't be right.
+    fail :paths_disagree
+  }
+
+  _ = diff.skip_field("dissimilarity index ", is_percentage)
+  with_one_path(if has_new_mode { :new_mode } else { :edited }, names)
+}
+
+fn with_one_path(kind: Kind, names: [u8]) -> Headers fails DiffProblem {
+  path = repeated_path(names) else fail :paths_disagree
+  Headers { kind, old_path: path, new_path: path }
+}
+
+fn read_two_paths(edit diff: DiffLines, kind: Kind, names: [u8]) -> Headers fails DiffProblem {
+  verb = if kind is :copied { "copy" } else { "rename" }
+  source = unquoted(diff.next_field("{verb} from ")) else fail :bad_path
+  (old_path, new_path) = paths_in(names, source.size) catch _ { fail :paths_disagree }
+  if source != old_path.bytes { fail :paths_disagree }
+
+  target = unquoted(diff.next_field("{verb} to ")) else fail :bad_path
+  if target != new_path.bytes or target == source { fail :paths_disagree }
+  Headers { kind, old_path, new_path }
+}
+
+// Git puts a tab after a label that has a space.
+fn check_label(field: [u8], expected: Str) fails DiffProblem {
+  label = unquoted(field.strip_suffix("\t") else field) else fail :bad_path
+  if label != expected.bytes { fail :paths_disagree }
+}
+
+fn is_mode(field: [u8]) -> Bool { field.size == 6 and field.parse_digits(8) is not none }
+
+fn is_percentage(field: [u8]) -> Bool {
+  field.strip_suffix("%") is some(number) and number.parse_digits_max(10, 100) is not none
+}
+
+// Such as `71ac1b5..b48aa94 100644`, where the mode is optional.
+fn is_index(field: [u8]) -> Bool {
+  (hashes, mode) = field.cut(' ')
+  (old_hash, some(new_hash)) = hashes.cut_bytes("..") else return false
+  if mode is some(digits) and not is_mode(digits) { return false }
+  is_hash(old_hash) and is_hash(new_hash)
+}
+
+fn is_hash(field: [u8]) -> Bool {
+  not field.is_empty() and field.all(byte => byte.to_digit(16) is not none)
+}

@@ -1,0 +1,115 @@
+import coverage { BadDiff, Change, DiffProblem, FileChange, Hunk, read_diff }
+import ./samples { edit_with_context, edited_rename, file_to_link, two_edits }
+
+fn hunk(old_start: Int, old_count: Int, new_start: Int, new_count: Int) -> Hunk {
+  Hunk { old_start, old_count, new_start, new_count }
+}
+
+fn files_of(text: [u8]) -> List<FileChange> { read_diff(concat([text, each("", "\n")])) }
+
+fn refusal_of(text: [u8]) -> (Int, DiffProblem)? {
+  _ = files_of(text) catch bad { return (bad.line, bad.reason) }
+  none
+}
+
+fn first_lines(text: Str, count: Size) -> Text { text.lines()[..count].join("\n") }
+
+// Replaces one line of a diff, and returns why that very line is refused.
+fn problem_with(text: Str, number: Int, line: Str) -> DiffProblem? {
+  var lines = text.lines()
+  lines[number - 1] = line
+  (blamed, reason) = try refusal_of(lines.join("\n"))
+  expect blamed == number
+  reason
+}
+
+test "context is untouched, whatever bytes a file's lines hold" {
+  odd_line: List<u8> = [0xE9, 0x0D, 0x42, 0x0D]
+  expected = FileChange.edited("a.c", [hunk(2, 1, 2, 1), hunk(4, 0, 5, 1)])
+  expect files_of(edit_with_context) == [expected]
+  expect files_of(edit_with_context.bytes.replace("B", odd_line)) == [expected]
+}
+
+test "a hunk with a line too few or too many is refused" {
+  expect refusal_of(first_lines(edit_with_context, 13)) == (13, :ends_too_soon)
+  expect refusal_of("{first_lines(edit_with_context, 13)}\n{two_edits}") == (14, :too_few_lines)
+  expect refusal_of("{edit_with_context}\n+h") == (15, :too_many_lines)
+}
+
+test "a missing line break is no line, and a file's lines may look like headers" {
+  expect files_of(two_edits)
+    == [:edited("n.c", [hunk(2, 1, 2, 2)]), :edited("q.sql", [hunk(1, 2, 1, 1)])]
+}
+
+test "a file can be renamed, edited and given a new mode at once" {
+  expect files_of(edited_rename) == [:renamed("x b/y", `z "é"`, [hunk(101, 0, 102, 1)])]
+}
+
+test "a new mode or a rewrite doesn't hide an edit" {
+  headers = each("old mode 100644\nnew mode 100755", "dissimilarity index 100%")
+  expect files_of(edit_with_context.replace("index", "{headers}\nindex"))
+    == files_of(edit_with_context)
+}
+
+test "under -w, a rename or a new mode can have an index and no hunks" {
+  expect files_of(first_lines(edited_rename, 7)) == [:renamed("x b/y", `z "é"`, [])]
+  expect files_of("diff --git a/x b/x\nold mode 100644\nnew mode 100755\nindex 0cfbf08..8f6c1e5")
+    .is_empty()
+}
+
+test "a file that becomes a link is deleted and added" {
+  files = files_of(file_to_link)
+  expect files == [:deleted("x"), :added("x")]
+  expect Change.new(files) succeeds
+}
+
+test "empty text has no files" { expect read_diff("").is_empty() }
+
+test refusal_of {
+  "diff --cc a.c\nindex 1,2..3"                => (1, :combined_diff)
+  "diff --combined a.c\nindex 1,2..3"          => (1, :combined_diff)
+  "diff --git a.c a.c\nindex 1..2"             => (1, :bad_path)
+  "fatal: bad revision"                        => (1, :unexpected_line)
+  "\n"                                         => (1, :unexpected_line)
+  "--- a/a.c\n+++ b/a.c"                       => (1, :unexpected_line)
+  "diff --git a/x b/y"                         => (1, :ends_too_soon)
+  "diff --git a/x b/y\nindex 1..2\n--- a/x"    => (2, :paths_disagree)
+  "diff --git a/x b/y\nnew file mode 100644\nindex 0..1" => (2, :paths_disagree)
+  "diff --git a/x b/x\ncopy from x\ncopy to x" => (3, :paths_disagree)
+  "diff --git a/x b/x\n{two_edits}"            => (2, :unexpected_line)
+  "{edit_with_context}\ndiff --cc b.c"         => (15, :combined_diff)
+  edit_with_context.replace("\n", "\r\n")      => (1, :bad_path)
+}
+
+test problem_with {
+  edit_with_context, 1, `diff --git "a/\351" "b/\351"` => :path_not_utf8
+  edit_with_context, 2, "index 71ac1b5"                => :unexpected_line
+  edit_with_context, 2, "index 1..x"                   => :unexpected_line
+  edit_with_context, 2, "index 1..2 x"                 => :unexpected_line
+  edit_with_context, 3, "--- a/b.c"                    => :paths_disagree
+  edit_with_context, 3, "--- /dev/null"                => :paths_disagree
+  edit_with_context, 4, "+++ b/b.c"                    => :paths_disagree
+  edit_with_context, 4, "+++ a.c"                      => :paths_disagree
+  edit_with_context, 4, `+++ "b/a.c`                   => :bad_path
+  edit_with_context, 5, "diff --git a/x b/x"           => :unexpected_line
+  edited_rename, 3, "new mode 9"                       => :unexpected_line
+  edited_rename, 4, "similarity index 101%"            => :unexpected_line
+  edited_rename, 5, "rename from x"                    => :paths_disagree
+  edited_rename, 5, "rename from x b/z"                => :paths_disagree
+  edited_rename, 6, "rename to z"                      => :paths_disagree
+  edited_rename, 6, `copy to "z \"é\""`                => :unexpected_line
+  file_to_link, 5, "+++ b/x"                           => :paths_disagree
+  file_to_link, 6, "@@ -1 +1 @@"                       => :misplaced_hunk
+  file_to_link, 11, "--- a/x"                          => :paths_disagree
+  file_to_link, 13, "@@ -1 +1 @@"                      => :misplaced_hunk
+}
+
+test "text that ends too soon is refused at its last line" {
+  text = each(first_lines(edit_with_context, each(1..14)), first_lines(edited_rename, each(1..6)))
+  expect refusal_of(text) == (text.lines().size, :ends_too_soon)
+}
+
+test "a diff's refusal says where and why" {
+  expect "{BadDiff { line: 13, reason: :ends_too_soon }}"
+    == "line 13 of the diff: the text ends too soon"
+}
