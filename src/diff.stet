@@ -1,9 +1,10 @@
 // Reads what `git diff` prints, a file at a time.
 
 import ./change { FileChange, Side }
+import ./diff_binary { skip_binary_patch }
 import ./diff_hunks { read_hunks }
 import ./diff_lines { BadDiff, DiffLines, DiffProblem }
-import ./diff_paths { check_paths, paths_in, repeated_path, unquoted }
+import ./diff_paths { check_paths, labels_in, paths_in, repeated_path, unquoted }
 import ./hunks { Hunk }
 
 pub fn files_in(text: [u8]) -> List<FileChange> fails BadDiff {
@@ -31,6 +32,14 @@ fn Headers.changes(self, take hunks: List<Hunk>) -> List<FileChange> {
   }
 }
 
+// A binary file's lines can't be followed, so all the old ones go and all the new ones are added.
+fn Headers.binary_changes(self) -> List<FileChange> {
+  match @kind {
+    :added | :copied | :deleted => @changes([])
+    :edited | :new_mode | :renamed => [:deleted(@old_path), :added(@new_path)]
+  }
+}
+
 table Kind.absent_side(self) -> Side? {
   :added   => :before
   :deleted => :after
@@ -47,6 +56,7 @@ fn read_file(edit diff: DiffLines) -> List<FileChange> fails DiffProblem {
   headers = read_headers(edit diff)
   _ = diff.skip_field("index ", is_index)
   if headers.kind != :edited and diff.are_between_files() { return headers.changes([]) }
+  if skip_binary(edit diff, headers) { return headers.binary_changes() }
 
   check_label(diff.next_field("--- "), headers.label(:before))
   check_label(diff.next_field("+++ "), headers.label(:after))
@@ -93,6 +103,21 @@ fn read_two_paths(edit diff: DiffLines, kind: Kind, names: [u8]) -> Headers fail
   target = unquoted(diff.next_field("{verb} to ")) else fail :bad_path
   if target != new_path.bytes or target == source { fail :paths_disagree }
   Headers { kind, old_path, new_path }
+}
+
+// Takes the lines that stand for a binary file's contents, and returns whether there were any.
+fn skip_binary(edit diff: DiffLines, headers: Headers) -> Bool fails DiffProblem {
+  if diff.skip_field("GIT binary patch", rest => rest.is_empty()) {
+    skip_binary_patch(edit diff)
+    return true
+  }
+
+  if not diff.next_starts_with("Binary files ") { return false }
+  labels = diff.next_field("Binary files ").strip_suffix(" differ") else fail :unexpected_line
+  old_label = headers.label(:before)
+  (first, second) = labels_in(labels, " and ", old_label.size) else fail :paths_disagree
+  if first != old_label.bytes or second != headers.label(:after).bytes { fail :paths_disagree }
+  true
 }
 
 // Git puts a tab after a label that has a space.

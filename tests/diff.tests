@@ -1,5 +1,7 @@
-import coverage { BadDiff, Change, DiffProblem, FileChange, Hunk, read_diff }
-import ./samples { edit_with_context, edited_rename, file_to_link, two_edits }
+import coverage { BadDiff, Change, DiffProblem, FileChange, Hunk, Position, read_diff }
+import ./samples {
+  binary_files, binary_patch, edit_with_context, edited_rename, file_to_link, no_hunks, two_edits,
+}
 
 fn hunk(old_start: Int, old_count: Int, new_start: Int, new_count: Int) -> Hunk {
   Hunk { old_start, old_count, new_start, new_count }
@@ -63,6 +65,32 @@ test "a file that becomes a link is deleted and added" {
   expect Change.new(files) succeeds
 }
 
+test "files count without hunks, unless only their mode changed" {
+  files = files_of(no_hunks)
+  expect files == [
+    :deleted("bin.dat"),
+    :added("bin.dat"),
+    :added("café.c"),
+    :added("copy.c"),
+    :renamed("x b.c", "y b.c", []),
+  ]
+
+  path = each("src.c", "run.sh")
+  expect Change.new(files).new_position(path, 7) == Position { path, line: 7 }
+}
+
+test "a binary file is deleted under any old path and added under any new one" {
+  expect files_of(binary_files)
+    == [:deleted("x and y"), :added("z"), :deleted("gone"), :added("é"), :added("twin")]
+}
+
+test "a binary patch is a binary file" {
+  expect files_of(binary_patch) == [:deleted("x"), :added("x")]
+  expect files_of("{binary_patch}\n{two_edits}") == files_of(binary_patch) + files_of(two_edits)
+  count = each(1..8)
+  expect refusal_of(first_lines(binary_patch, count)) is some((_, :ends_too_soon))
+}
+
 test "empty text has no files" { expect read_diff("").is_empty() }
 
 test refusal_of {
@@ -82,26 +110,34 @@ test refusal_of {
 }
 
 test problem_with {
-  edit_with_context, 1, `diff --git "a/\351" "b/\351"` => :path_not_utf8
-  edit_with_context, 2, "index 71ac1b5"                => :unexpected_line
-  edit_with_context, 2, "index 1..x"                   => :unexpected_line
-  edit_with_context, 2, "index 1..2 x"                 => :unexpected_line
-  edit_with_context, 3, "--- a/b.c"                    => :paths_disagree
-  edit_with_context, 3, "--- /dev/null"                => :paths_disagree
-  edit_with_context, 4, "+++ b/b.c"                    => :paths_disagree
-  edit_with_context, 4, "+++ a.c"                      => :paths_disagree
-  edit_with_context, 4, `+++ "b/a.c`                   => :bad_path
-  edit_with_context, 5, "diff --git a/x b/x"           => :unexpected_line
-  edited_rename, 3, "new mode 9"                       => :unexpected_line
-  edited_rename, 4, "similarity index 101%"            => :unexpected_line
-  edited_rename, 5, "rename from x"                    => :paths_disagree
-  edited_rename, 5, "rename from x b/z"                => :paths_disagree
-  edited_rename, 6, "rename to z"                      => :paths_disagree
-  edited_rename, 6, `copy to "z \"é\""`                => :unexpected_line
-  file_to_link, 5, "+++ b/x"                           => :paths_disagree
-  file_to_link, 6, "@@ -1 +1 @@"                       => :misplaced_hunk
-  file_to_link, 11, "--- a/x"                          => :paths_disagree
-  file_to_link, 13, "@@ -1 +1 @@"                      => :misplaced_hunk
+  binary_files, 6, "Binary files a/x and b/z differ"             => :paths_disagree
+  binary_files, 6, "Binary files a/x and y and /dev/null differ" => :paths_disagree
+  binary_files, 10, "Binary files a/here and /dev/null differ"   => :paths_disagree
+  binary_files, 10, "Binary files a/gone and /dev/null"          => :unexpected_line
+  binary_files, 11, "@@ -1 +0,0 @@"                              => :unexpected_line
+  binary_patch, 4, "literal x"                                   => :unexpected_line
+  binary_patch, 5, "JcmZQ50ssJX0CNB"                             => :unexpected_line
+  binary_patch, 6, "diff --git a/y b/y"                          => :unexpected_line
+  edit_with_context, 1, `diff --git "a/\351" "b/\351"`           => :path_not_utf8
+  edit_with_context, 2, "index 71ac1b5"                          => :unexpected_line
+  edit_with_context, 2, "index 1..x"                             => :unexpected_line
+  edit_with_context, 2, "index 1..2 x"                           => :unexpected_line
+  edit_with_context, 3, "--- a/b.c"                              => :paths_disagree
+  edit_with_context, 3, "--- /dev/null"                          => :paths_disagree
+  edit_with_context, 4, "+++ b/b.c"                              => :paths_disagree
+  edit_with_context, 4, "+++ a.c"                                => :paths_disagree
+  edit_with_context, 4, `+++ "b/a.c`                             => :bad_path
+  edit_with_context, 5, "diff --git a/x b/x"                     => :unexpected_line
+  edited_rename, 3, "new mode 9"                                 => :unexpected_line
+  edited_rename, 4, "similarity index 101%"                      => :unexpected_line
+  edited_rename, 5, "rename from x"                              => :paths_disagree
+  edited_rename, 5, "rename from x b/z"                          => :paths_disagree
+  edited_rename, 6, "rename to z"                                => :paths_disagree
+  edited_rename, 6, `copy to "z \"é\""`                          => :unexpected_line
+  file_to_link, 5, "+++ b/x"                                     => :paths_disagree
+  file_to_link, 6, "@@ -1 +1 @@"                                 => :misplaced_hunk
+  file_to_link, 11, "--- a/x"                                    => :paths_disagree
+  file_to_link, 13, "@@ -1 +1 @@"                                => :misplaced_hunk
 }
 
 test "text that ends too soon is refused at its last line" {

@@ -70,3 +70,58 @@ pub const file_to_link = """
   +foo
   \\ No newline at end of file
   """
+
+pub const no_hunks = """
+  diff --git a/bin.dat b/bin.dat
+  index bdc955b..8835708 100644
+  Binary files a/bin.dat and b/bin.dat differ
+  diff --git "a/caf\\303\\251.c" "b/caf\\303\\251.c"
+  new file mode 100644
+  index 0000000..e69de29
+  diff --git a/src.c b/copy.c
+  similarity index 100%
+  copy from src.c
+  copy to copy.c
+  diff --git a/run.sh b/run.sh
+  old mode 100644
+  new mode 100755
+  diff --git a/x b.c b/y b.c
+  similarity index 100%
+  rename from x b.c
+  rename to y b.c
+  """
+
+pub const binary_files = """
+  diff --git a/x and y b/z
+  similarity index 99%
+  rename from x and y
+  rename to z
+  index de83ecd..5384b6e 100644
+  Binary files a/x and y and b/z differ
+  diff --git a/gone b/gone
+  deleted file mode 100644
+  index 8fbd332..0000000
+  Binary files a/gone and /dev/null differ
+  diff --git "a/\\303\\251" "b/\\303\\251"
+  new file mode 100644
+  index 0000000..f9e371f
+  Binary files /dev/null and "b/\\303\\251" differ
+  diff --git a/kept b/twin
+  similarity index 99%
+  copy from kept
+  copy to twin
+  index de83ecd..5384b6e 100644
+  Binary files a/kept and b/twin differ
+  """
+
+pub const binary_patch = """
+  diff --git a/x b/x
+  index de70094f3e371459ba4234a4727e2d64b7dd9f07..682145d92cea46b6467cfb22b50e8e423ee885f3 100644
+  GIT binary patch
+  literal 2
+  JcmZQ50ssJX0CNBU
+
+  literal 2
+  JcmZQ51ONbY0CE5T
+
+  """
