@@ -1,7 +1,7 @@
-// Has the real git compare random edits, and checks the package's reading of the headers against
+// Has the real git compare random edits, and checks the package's reading of each diff against
 // the files' text and the diff's `+` and `-` lines.
 
-import coverage { Change, Hunk, Position }
+import coverage { Change, FileChange, Hunk, Position, read_diff }
 import exec
 import io
 import random
@@ -23,17 +23,19 @@ fn random_edit(edit rng: random.Rng) -> (Text, Text) {
   (was, now)
 }
 
-fn git_diff(folder: Path, was: Str, now: Str) -> Text {
+fn git_diff(folder: Path, was: Str, now: Str, context: Size) -> Text {
   io.save("{folder}/old.c", was, durable: false)
   io.save("{folder}/new.c", now, durable: false)
   ran = exec.run(
-    "git diff --no-index --no-color --no-ext-diff -U0 --inter-hunk-context=0 old.c new.c",
+    "git diff --no-index --no-color --no-ext-diff -U{context} --inter-hunk-context=0 old.c new.c",
     exec.Start { folder },
     timeout: 30s,
   )
 
   if ran.code() != Int(was != now) { panic("git failed") }
-  ran.unchecked_output.utf8_lossy()
+
+  // In a repository, the file would have one name.
+  ran.unchecked_output.utf8_lossy().replace("old.c", "a.c").replace("new.c", "a.c")
 }
 
 // Reads a range such as "-3,2", or "+3" for a single line.
@@ -64,23 +66,33 @@ fn is_followed(here: [Str], there: [Str], changed: [Str], follow: fn(Int) -> Pos
   unmatched == changed
 }
 
-fn agrees_with(diff: Str, was: Str, now: Str) -> Bool {
+fn agrees_with(files: [FileChange], diff: Str, was: Str, now: Str) -> Bool {
   rows = diff.lines().filter(row => not row.starts_with("---") and not row.starts_with("+++"))
-  change = Change.new([:edited("a.c", rows.filter_map(hunk_in))])
+  change = Change.new(files)
   removed = rows.filter_map(row => row.strip_prefix("-"))
   added = rows.filter_map(row => row.strip_prefix("+"))
   is_followed(was.lines(), now.lines(), removed, line => change.new_position("a.c", line))
     and is_followed(now.lines(), was.lines(), added, line => change.old_position("a.c", line))
 }
 
+// Without context, the hunks are just the headers.
+fn has_the_headers(files: [FileChange], diff: Str) -> Bool {
+  if diff.is_empty() { return files.is_empty() }
+  files == [FileChange.edited("a.c", diff.lines().filter_map(hunk_in))]
+}
+
 fn main() -> u8 {
   var rng = random.new(1)
-  for _ in 0..500 {
+  for round in 0..500 {
     (was, now) = random_edit(edit rng)
-    diff = io.with_temp_folder(folder => git_diff(folder, was, now))
-    if not agrees_with(diff, was, now) {
-      Console.print("This diff was misread:\n{diff}")
-      return 1
+    for context in [0, 1 + round % 5] {
+      diff = io.with_temp_folder(folder => git_diff(folder, was, now, context))
+      files = read_diff(diff)
+      if not agrees_with(files, diff, was, now)
+          or (context == 0 and not has_the_headers(files, diff)) {
+        Console.print("This diff was misread:\n{diff}")
+        return 1
+      }
     }
   }
 
