@@ -32,10 +32,18 @@ type Row =
   | ignored
 
 pub fn records_in(text: [u8], root: Str) -> List<Record> fails BadReport {
-  folder: Text = if root.is_empty() or root.ends_with("/") { root } else { "{root}/" }
+  // Every line is well formed, and the records hold just what those say, in order.
+  claim if succeeds { rows_of(result) == rows_in(lines_of(text), folder_of(root)) }
+  claim if succeeds {
+    every record in result { has_numbered_branches(record.counts) }
+  }
+
+  folder = folder_of(root)
   lines = lines_of(text)
   var reader = Reader {}
   for at, line in lines {
+    invariant reader.rows() == rows_in(lines[..at], folder)
+
     reader.add(row_of(line, folder)) catch reason { fail BadReport { line: at + 1, reason } }
   }
 
@@ -44,8 +52,11 @@ pub fn records_in(text: [u8], root: Str) -> List<Record> fails BadReport {
 }
 
 type Reader { records: List<Record> = [], open: OpenRecord? = none }
+  claim every record in @records { has_numbered_branches(record.counts) }
 
 fn Reader.add(edit self, row: Row) fails ReportProblem {
+  claim if succeeds { @rows() == followed_by((old self).rows(), row) }
+
   match row {
     :start(path) => {
       if @open is not none { fail :unended_record }
@@ -69,6 +80,10 @@ fn Reader.add(edit self, row: Row) fails ReportProblem {
 
 // A record that hasn't ended yet, and how many branches it has listed on each line.
 type OpenRecord { record: Record, branches_on: Map<Int, Size> = Map() }
+  claim has_numbered_branches(@record.counts)
+  claim every line: Int {
+    (@branches_on.get(line) else 0) == branch_count(@record.counts, line)
+  }
 
 fn OpenRecord.add_line(edit self, line: LineNumber, has_run: Bool) {
   @record.counts.push(Count { line, branch: none, has_run })
@@ -95,6 +110,10 @@ const capitals = ascii_set_where(char => char is 'A'..='Z')
 fn is_ignored(line: [u8]) -> Bool {
   tag_size = line.skip(0, capitals)
   line.trim().is_empty() or line.starts_with("#") or (tag_size > 0 and line.get(tag_size) == ':')
+}
+
+fn folder_of(root: Str) -> Text {
+  if root.is_empty() or root.ends_with("/") { root } else { "{root}/" }
 }
 
 fn path_within(folder: Str, full_path: [u8]) -> Text fails ReportProblem {
@@ -127,4 +146,47 @@ fn line_number(field: [u8]) -> LineNumber fails ReportProblem {
 fn is_above_zero(count: [u8]) -> Bool fails ReportProblem {
   if count.is_empty() or not count.all(byte => byte.is_digit()) { fail :bad_count }
   count.any(digit => digit != '0')
+}
+
+// The claims are written in terms of these definitions.
+
+spec fn rows_in(lines: [[u8]], folder: Str) -> [Row] fails ReportProblem {
+  last = lines.last() else return []
+  followed_by(rows_in(lines[..lines.size - 1], folder), row_of(last, folder))
+}
+
+spec fn followed_by(rows: [Row], row: Row) -> [Row] {
+  if row is :ignored { rows } else { rows + [row] }
+}
+
+spec fn rows_of(records: [Record]) -> [Row] {
+  records.flat_map(record => rows_before_end(record) + [Row.end])
+}
+
+spec fn rows_before_end(record: Record) -> [Row] {
+  [Row.start(record.path)] + record.counts.map(count => row_for(count))
+}
+
+spec fn row_for(count: Count) -> Row {
+  if count.branch is none {
+    :line(count.line, count.has_run)
+  } else {
+    :branch(count.line, count.has_run)
+  }
+}
+
+spec fn Reader.rows(self) -> [Row] {
+  open = @open else return rows_of(@records)
+  rows_of(@records) + rows_before_end(open.record)
+}
+
+// Each line's branches are numbered from 0, in the order that they're listed.
+spec fn has_numbered_branches(counts: [Count]) -> Bool {
+  every at, count in counts {
+    if count.branch is some(branch) { branch == branch_count(counts[..at], count.line) }
+  }
+}
+
+spec fn branch_count(counts: [Count], line: Int) -> Int {
+  counts.count(count => count.line == line and count.branch is not none)
 }

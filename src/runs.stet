@@ -51,6 +51,30 @@ fn FileReport.add(edit self, count: Count) {
   }
 }
 
+fn FileReport.add_all(edit self, counts: [Count]) {
+  claim every point: Point {
+    adds_up(
+      @ran(point),
+      (old self).ran(point),
+      has_count(counts, point, true),
+      has_count(counts, point, false),
+    )
+  }
+
+  for at, count in counts {
+    invariant every point: Point {
+      adds_up(
+        @ran(point),
+        (old self).ran(point),
+        has_count(counts[..at], point, true),
+        has_count(counts[..at], point, false),
+      )
+    }
+
+    @add(count)
+  }
+}
+
 // The report of one run of the whole test suite. A file that it says nothing of has unknown
 // coverage, so an empty Run stands for a run whose report is missing.
 pub type Run { files: Map<Text, FileReport> }
@@ -100,14 +124,41 @@ fn Run.add(edit self, point: Point, count: Int) fails BadCount {
 // Adds all the records of an LCOV report, or none if it's refused. Records for the same file add up
 // as shards do. `root` is the folder that was measured, and is taken off the paths inside it.
 pub fn Run.add_lcov(edit self, text: [u8], root: Str = "") fails BadReport {
+  claim never panics
+  claim terminates
+
+  // A report is read whole, or it's refused and the run is left as it was.
+  claim if records_in(text, root) returns all {
+    succeeds and @has_gained(all, old self)
+  } else {
+    fails and identical(self, old self)
+  }
+
   records = records_in(text, root)
-  for record in records { @add_record(record) }
+  for at, record in records {
+    invariant @has_gained(records[..at], old self)
+
+    @add_record(record)
+  }
 }
 
 // The file is looked up just once, or a long path would be hashed again for each count.
 fn Run.add_record(edit self, record: Record) {
+  claim every path: Text {
+    @has_report(path) == (path == record.path or (old self).has_report(path))
+  }
+
+  claim every point: Point {
+    adds_up(
+      @ran(point),
+      (old self).ran(point),
+      lists(record, point, true),
+      lists(record, point, false),
+    )
+  }
+
   edit file = @files.get_or_insert(record.path, FileReport {})
-  for count in record.counts { file.add(count) }
+  file.add_all(record.counts)
 }
 
 pub fn Run.has_report(self, path: Str) -> Bool { @files.has(path) }
@@ -236,6 +287,36 @@ spec fn Run.has_recorded(self, point: Point, count: Int, earlier: Run, is_accept
     and every path: Text {
       path == point.path or @has_report(path) == earlier.has_report(path)
     }
+}
+
+// The run has just what it had before and what the records list.
+spec fn Run.has_gained(self, records: [Record], earlier: Run) -> Bool {
+  (every path: Text {
+    @has_report(path) == (earlier.has_report(path) or any record in records { record.path == path })
+  })
+    and every point: Point {
+      adds_up(
+        @ran(point),
+        earlier.ran(point),
+        any record in records { lists(record, point, true) },
+        any record in records { lists(record, point, false) },
+      )
+    }
+}
+
+// What adding counts one by one comes to, given whether any was above 0 and whether any was 0.
+spec fn adds_up(now: Bool?, was: Bool?, has_hit: Bool, has_zero: Bool) -> Bool {
+  if has_hit or has_zero { now == some(has_hit or was == true) } else { now == was }
+}
+
+spec fn lists(record: Record, point: Point, has_run: Bool) -> Bool {
+  record.path == point.path and has_count(record.counts, point, has_run)
+}
+
+spec fn has_count(counts: [Count], point: Point, has_run: Bool) -> Bool {
+  any count in counts {
+    count.line == point.line and count.branch == point.branch and count.has_run == has_run
+  }
 }
 
 pub spec fn is_reported(path: Str, runs: [Run]) -> Bool {
