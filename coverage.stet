@@ -57,7 +57,12 @@ pub type StaleReport = missing.StaleReport
 
 // Reads what `git diff` prints, with any amount of context. Returns its files in the diff's order,
 // for `Change.new`.
-pub fn read_diff(text: [u8]) -> List<FileChange> fails BadDiff { diff.files_in(text) }
+pub fn read_diff(text: [u8]) -> List<FileChange> fails BadDiff {
+  claim never panics
+  claim terminates
+
+  diff.files_in(text)
+}
 
 // Compares runs of the test suite from before a change with runs from after it. The runs on a side
 // should be repeats of the same tests on the same code, since what varies among them is set aside.

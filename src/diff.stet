@@ -2,7 +2,7 @@
 
 import ./change { FileChange, Side }
 import ./diff_binary { skip_binary_patch }
-import ./diff_hunks { read_hunks }
+import ./diff_hunks { are_marked, read_hunks }
 import ./diff_lines { BadDiff, DiffLines, DiffProblem }
 import ./diff_paths { check_paths, labels_in, paths_in, repeated_path, unquoted }
 import ./hunks { Hunk }
@@ -10,6 +10,8 @@ import ./hunks { Hunk }
 pub fn files_in(text: [u8]) -> List<FileChange> fails BadDiff {
   var diff = DiffLines.new(text), files = List<FileChange>()
   while not diff.are_all_taken() {
+    decreases diff.all.size - diff.taken
+
     more = read_file(edit diff) catch reason { fail BadDiff { line: diff.taken, reason } }
     files.append(more)
   }
@@ -53,6 +55,20 @@ fn Headers.label(self, side: Side) -> Text {
 }
 
 fn read_file(edit diff: DiffLines) -> List<FileChange> fails DiffProblem {
+  spec start = old diff.taken
+
+  claim diff.all == old diff.all
+  claim if succeeds { start < diff.taken }
+
+  // In an edited or renamed file, exactly the `-` lines are removed and the `+` lines added.
+  claim if succeeds {
+    every file in result {
+      if file is :edited(_, hunks) | :renamed(_, _, hunks) {
+        diff.are_between_files() and are_marked(hunks, below_headers(diff.all[start..diff.taken]))
+      }
+    }
+  }
+
   headers = read_headers(edit diff)
   _ = diff.skip_field("index ", is_index)
   if headers.kind != :edited and diff.are_between_files() { return headers.changes([]) }
@@ -60,10 +76,19 @@ fn read_file(edit diff: DiffLines) -> List<FileChange> fails DiffProblem {
 
   check_label(diff.next_field("--- "), headers.label(:before))
   check_label(diff.next_field("+++ "), headers.label(:after))
-  headers.changes(read_hunks(edit diff, headers.kind.absent_side()))
+  spec top = diff.taken
+  prove are_headers(diff.all, start, top)
+  hunks = read_hunks(edit diff, headers.kind.absent_side())
+  prove below_headers(diff.all[start..diff.taken]) == diff.all[top..diff.taken]
+  headers.changes(hunks)
 }
 
 fn read_headers(edit diff: DiffLines) -> Headers fails DiffProblem {
+  claim diff.all == old diff.all
+  claim if succeeds {
+    old diff.taken < diff.taken and are_headers(diff.all, old diff.taken, diff.taken)
+  }
+
   line = diff.next()
   if line.starts_with("diff --cc ") or line.starts_with("diff --combined ") { fail :combined_diff }
   names = line.strip_prefix("diff --git ") else fail :unexpected_line
@@ -107,6 +132,9 @@ fn read_two_paths(edit diff: DiffLines, kind: Kind, names: [u8]) -> Headers fail
 
 // Takes the lines that stand for a binary file's contents, and returns whether there were any.
 fn skip_binary(edit diff: DiffLines, headers: Headers) -> Bool fails DiffProblem {
+  claim diff.all == old diff.all and old diff.taken <= diff.taken
+  claim if succeeds and not result { diff.taken == old diff.taken }
+
   if diff.skip_field("GIT binary patch", rest => rest.is_empty()) {
     skip_binary_patch(edit diff)
     return true
@@ -142,4 +170,15 @@ fn is_index(field: [u8]) -> Bool {
 
 fn is_hash(field: [u8]) -> Bool {
   not field.is_empty() and field.all(byte => byte.to_digit(16) is not none)
+}
+
+// A file's lines of a diff, from its first hunk on.
+spec fn below_headers(lines: [[u8]]) -> [[u8]] {
+  lines[lines.find_where(line => line.starts_with("@@")) else lines.size..]
+}
+
+spec fn are_headers(lines: [[u8]], start: Int, end: Int) -> Bool {
+  every at, line in lines {
+    if start <= at < end { not line.starts_with("@@") }
+  }
 }

@@ -2,12 +2,32 @@
 
 import ./change { Side }
 import ./diff_lines { DiffLines, DiffProblem }
+import ./diff_rules { is_rewritten }
 import ./hunks { Hunk }
 
 // Reads one or more hunks, up to the next file. An added or deleted file is absent on one side.
 pub fn read_hunks(edit lines: DiffLines, absent: Side?) -> List<Hunk> fails DiffProblem {
+  spec start = old lines.taken
+
+  claim lines.all == old lines.all and start <= lines.taken
+  claim if succeeds {
+    lines.are_between_files() and are_marked(result, lines.all[start..lines.taken])
+  }
+
+  claim if succeeds { start < lines.taken and lines.all[start].starts_with("@@") }
+
   var reader = HunkReader { absent }
   loop {
+    decreases lines.all.size - lines.taken
+    invariant lines.all == old lines.all and start <= lines.taken
+    invariant if lines.taken == start {
+      reader.is_between_hunks() and not reader.follows_a_line
+    } else {
+      lines.all[start].starts_with("@@")
+    }
+
+    invariant reader.has_read(lines.all[start..lines.taken])
+
     reader.add(lines.next())
     if reader.is_between_hunks() and lines.are_between_files() { break }
   }
@@ -49,6 +69,16 @@ fn HunkReader.is_between_hunks(self) -> Bool {
 }
 
 fn HunkReader.add(edit self, line: [u8]) fails DiffProblem {
+  claim if succeeds {
+    every side: Side {
+      @next(side) == number_below(line, side, (old self).next(side)) and every number: Int {
+        @is_changed(side, number)
+          == ((old self).is_changed(side, number)
+            or (has_mark(line, side) and number == (old self).next(side)))
+      }
+    }
+  }
+
   if line == `\ No newline at end of file` {
     if not @follows_a_line { fail :unexpected_line }
     @follows_a_line = false
@@ -126,4 +156,55 @@ fn range_in(text: [u8]) -> LineRange? {
   count = try Size.of(try (count_text else "1").parse_digits(10))
   first = try Boundary.of(if count == 0 { start + 1 } else { start })
   LineRange { first, end: try Boundary.of(first + count) }
+}
+
+// The claims are written in terms of these definitions.
+
+// The hunks remove exactly the `-` lines, and add exactly the `+` lines.
+pub spec fn are_marked(hunks: [Hunk], lines: [[u8]]) -> Bool {
+  every side: Side {
+    every number: Int {
+      is_rewritten(hunks, side, number) == is_marked(lines, side, number)
+    }
+  }
+}
+
+spec fn is_marked(lines: [[u8]], side: Side, number: Int) -> Bool {
+  last = lines.last() else return false
+  above = lines[..lines.size - 1]
+  is_marked(above, side, number) or (has_mark(last, side) and number == next_number(above, side))
+}
+
+spec fn has_mark(line: [u8], side: Side) -> Bool {
+  if side is :before { line.first() == '-' } else { line.first() == '+' }
+}
+
+// The number that the file's next line has on one side, after these lines of its diff.
+spec fn next_number(lines: [[u8]], side: Side) -> Int {
+  last = lines.last() else return 1
+  number_below(last, side, next_number(lines[..lines.size - 1], side))
+}
+
+spec fn number_below(line: [u8], side: Side, number: Int) -> Int {
+  if ranges_in(line) is some((before, after)) {
+    return if side is :before { before.first } else { after.first }
+  }
+
+  number + Int(line.size == 0 or line[0] == ' ' or has_mark(line, side))
+}
+
+spec fn HunkReader.has_read(self, lines: [[u8]]) -> Bool {
+  every side: Side {
+    @next(side) == next_number(lines, side)
+      and every number: Int { @is_changed(side, number) == is_marked(lines, side, number) }
+  }
+}
+
+spec fn HunkReader.next(self, side: Side) -> Int {
+  if side is :before { @before.next } else { @after.next }
+}
+
+spec fn HunkReader.is_changed(self, side: Side, number: Int) -> Bool {
+  progress = if side is :before { @before } else { @after }
+  is_rewritten(@hunks, side, number) or progress.next - progress.changed <= number < progress.next
 }
