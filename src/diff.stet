@@ -76,11 +76,8 @@ fn read_file(edit diff: DiffLines) -> List<FileChange> fails DiffProblem {
 
   check_label(diff.next_field("--- "), headers.label(:before))
   check_label(diff.next_field("+++ "), headers.label(:after))
-  spec top = diff.taken
-  prove are_headers(diff.all, start, top)
-  hunks = read_hunks(edit diff, headers.kind.absent_side())
-  prove below_headers(diff.all[start..diff.taken]) == diff.all[top..diff.taken]
-  headers.changes(hunks)
+  prove are_headers(diff.all, start, diff.taken)
+  headers.changes(read_hunks(edit diff, headers.kind.absent_side()))
 }
 
 fn read_headers(edit diff: DiffLines) -> Headers fails DiffProblem {

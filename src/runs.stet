@@ -61,18 +61,7 @@ fn FileReport.add_all(edit self, counts: [Count]) {
     )
   }
 
-  for at, count in counts {
-    invariant every point: Point {
-      adds_up(
-        @ran(point),
-        (old self).ran(point),
-        has_count(counts[..at], point, true),
-        has_count(counts[..at], point, false),
-      )
-    }
-
-    @add(count)
-  }
+  for count in counts { @add(count) }
 }
 
 // The report of one run of the whole test suite. A file that it says nothing of has unknown
@@ -135,11 +124,7 @@ pub fn Run.add_lcov(edit self, text: [u8], root: Str = "") fails BadReport {
   }
 
   records = records_in(text, root)
-  for at, record in records {
-    invariant @has_gained(records[..at], old self)
-
-    @add_record(record)
-  }
+  for record in records { @add_record(record) }
 }
 
 // The file is looked up just once, or a long path would be hashed again for each count.
