@@ -36,7 +36,7 @@
 - The summary counts runs from 1, and `MissingReport.runs` has indexes from 0. The summary doesn't list flaky code that the change removed.
 - A refusal of a diff or a report counts lines from 1, and quotes none of the text.
 - A file's headers have to be in git's order, but its `index` and `similarity index` lines may be left out. A path with a control character, `"` or `\` has to be quoted, as git does.
-- In a diff's text, a hunk is refused if it changes nothing, is out of order, or isn't where the earlier ones put it. A file that's there twice is left for `Change.new` to refuse.
+- In a diff's text, a hunk is refused if it changes nothing, is out of order, or isn't where the earlier ones put it. Hunks may share context, as `--function-context` prints them. A file that's there twice is left for `Change.new` to refuse.
 - An empty line in a hunk is context, as `diff.suppressBlankEmpty` prints it. `--binary` patches are read as binary files.
 - A binary file that's renamed and changed is deleted under its old path and added under its new one.
 - A rename or a change of mode needs no hunks even if its headers say that the contents changed, since `git diff -w` prints that.

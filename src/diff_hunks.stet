@@ -60,6 +60,9 @@ type HunkReader {
   hunks: List<Hunk> = [],
   before: Progress = Progress {},
   after: Progress = Progress {},
+  // The old line below the latest change, and the one below all that earlier hunks showed.
+  changes_end: Boundary = 1,
+  shown_end: Boundary = 1,
   has_changes: Bool = false,
   follows_a_line: Bool = false,
 }
@@ -96,28 +99,31 @@ fn HunkReader.add(edit self, line: [u8]) fails DiffProblem {
 
 fn HunkReader.start_hunk(edit self, header: [u8]) fails DiffProblem {
   (before, after) = ranges_in(header) else fail :bad_hunk_header
-  gap = before.first - @before.next
-  if gap < 0 or gap != after.first - @after.next { fail :misplaced_hunk }
-  if (@absent == :before and before.end > 1) or (@absent == :after and after.end > 1) {
-    fail :misplaced_hunk
-  }
-
-  if gap > 0 { @end_stretch() }
+  if not @can_go_on_to(before, after) { fail :misplaced_hunk }
+  if before.first != @before.next { @end_stretch() }
+  @shown_end = @before.next
   @before = Progress { next: before.first, end: before.end, changed: @before.changed }
   @after = Progress { next: after.first, end: after.end, changed: @after.changed }
   @has_changes = false
 }
 
+fn HunkReader.can_go_on_to(self, before: LineRange, after: LineRange) -> Bool {
+  if @absent == :before and before.end > 1 { return false }
+  if @absent == :after and after.end > 1 { return false }
+  if before.first - @before.next != after.first - @after.next { return false }
+  if before.first >= @before.next { return true }
+
+  // With --function-context, a hunk may repeat the last one's context before it shows new lines.
+  (more_before, more_after) = (before.end - @before.next, after.end - @after.next)
+  before.first >= @changes_end
+    and min(more_before, more_after) >= 0
+    and more_before + more_after > 0
+}
+
 fn HunkReader.add_file_line(edit self, line: [u8]) fails DiffProblem {
   match line {
-    ['-', ..] => {
-      @before.take_line(is_changed: true)
-      @has_changes = true
-    }
-    ['+', ..] => {
-      @after.take_line(is_changed: true)
-      @has_changes = true
-    }
+    ['-', ..] => @add_changed_line(:before)
+    ['+', ..] => @add_changed_line(:after)
     // With diff.suppressBlankEmpty, git leaves the space off an empty line of context.
     [' ', ..] | [] => {
       @end_stretch()
@@ -126,6 +132,14 @@ fn HunkReader.add_file_line(edit self, line: [u8]) fails DiffProblem {
     }
     else => if @is_between_hunks() { fail :unexpected_line } else { fail :too_few_lines }
   }
+}
+
+fn HunkReader.add_changed_line(edit self, side: Side) fails DiffProblem {
+  if @before.next < @shown_end { fail :misplaced_hunk }
+  edit progress = if side is :before { @before } else { @after }
+  progress.take_line(is_changed: true)
+  @changes_end = @before.next
+  @has_changes = true
 }
 
 fn HunkReader.end_stretch(edit self) {

@@ -49,6 +49,16 @@ test "a hunk is where the earlier ones put it" {
   expect outcome("@@ -1,2 +1,2 @@|-a|+b| c|@@ -2 +2 @@|-c|+d") == "5: misplaced_hunk"
 }
 
+test "hunks may share context, as --function-context prints them, but no changed line" {
+  first = "@@ -1,3 +1,2 @@|-a| b| c"
+  expect outcome("{first}|@@ -3,2 +2,2 @@| c|-d|+e") == "-1,1 +0,0, -4,1 +3,1"
+  expect outcome("{first}|@@ -2,2 +1,3 @@| b| c|+d") == "-1,1 +0,0, -3,0 +3,1"
+  expect outcome("{first}|@@ -2,2 +1,3 @@| b|+d| c") == "7: misplaced_hunk"
+  expect outcome("{first}|@@ -3,2 +2 @@|-c| d") == "6: misplaced_hunk"
+  expect outcome("{first}|@@ -2 +1,4 @@| b|+d") == "5: misplaced_hunk"
+  expect outcome("@@ -1 +1 @@|-a|+b|@@ -1,2 +1 @@| b|-c") == "4: misplaced_hunk"
+}
+
 test "an added or a deleted file has no lines on its other side" {
   expect outcome("@@ -0,0 +1 @@|+a", :before) == "-0,0 +1,1"
   expect outcome("@@ -0,0 +1 @@|+a", :after) == "1: misplaced_hunk"
