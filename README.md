@@ -1,26 +1,27 @@
 # coverage
-A Stet package that carries line and branch coverage across an edit, to show which new code is untested and which untouched code quietly lost its tests. Give it the changed line ranges and the execution counts of several runs before and after. It reads no files and runs nothing, so it works with any coverage tool.
+A Stet package that carries line and branch coverage across an edit, to show which new code is untested and which untouched code quietly lost its tests. Give it a git diff and the LCOV reports of several runs before and after, or else the changed line ranges and the execution counts. It opens no files and runs nothing, so it works with any coverage tool.
 
 Add it to your project with `stet add PATH/TO/THIS/FOLDER review/coverage`.
 
 ```stet
-import review/coverage { Change, Hunk, Run }
+import io
+import review/coverage { Change, Run }
 
-// Each number is how often a line of cart.c ran.
-fn run_of(counts: [Int]) -> Run {
+// `root` is the folder in which the tests ran.
+fn run_of(lcov_file: Path, root: Str) -> Run {
   var run = Run.new()
-  for at, count in counts { run.add_line("cart.c", at + 1, count) }
+  run.add_lcov(io.read(lcov_file), root)
   run
 }
 
 fn main() -> u8 {
-  // Two lines were inserted after line 1, which `git diff -U0` shows as @@ -1,0 +2,2 @@.
-  hunk = Hunk { old_start: 1, old_count: 0, new_start: 2, new_count: 2 }
-  change = Change.new([:edited("cart.c", [hunk])])
+  // From `git diff OLD NEW > change.diff`. Drop files that are never measured, such as documents.
+  var files = coverage.read_diff(io.read("change.diff"))
+  files.retain(file => not (file.path(:after) else file.path(:before) else "").ends_with(".md"))
 
-  before = [run_of([5, 5, 1]), run_of([5, 5, 2])]
-  after = [run_of([5, 5, 0, 0, 0]), run_of([5, 5, 0, 0, 1])]
-  report = coverage.compare(change, before, after)
+  before = [run_of("old-1.info", "/ci/old"), run_of("old-2.info", "/ci/old")]
+  after = [run_of("new-1.info", "/ci/new"), run_of("new-2.info", "/ci/new")]
+  report = coverage.compare(Change.new(files), before, after)
 
   Console.print(report.summary())
   if report.verdict() is :clean { 0 } else { 1 }
@@ -48,16 +49,22 @@ Lines
   -1  was covered, now flaky (1)
   -1  in all
 ```
-demo/main.stet is a larger example, with branches and a function that moves to another file.
+Reading text has two limits:
+- **Text that's cut off between hunks, files or records looks whole.** So does a diff that stops after the headers of a rename or a new mode. Check that git and your coverage tool succeeded.
+- **Branches are mismatched if a tool lists a line's branches differently from one record to another,** since they're numbered in the order listed.
+
+demo/main.stet gives its hunks and counts by hand, with branches and a function that moves to another file.
 
 ## What you give it
 **The change** is `Change.new(files, moves)`. A file that it doesn't name is untouched.
+- `coverage.read_diff(text)` makes the files from what `git diff` prints, as text or bytes, in the diff's order. It can have any amount of context. A copy is an added file, a changed binary file is deleted and then added, and a file whose mode alone changed is left out. It refuses a merge's combined diff, color, and prefixes other than `a/` and `b/`. To override a user's settings, give git `--no-color --no-ext-diff --no-textconv --submodule=short --src-prefix=a/ --dst-prefix=b/`.
 - Each file is `:added(path)`, `:deleted(path)`, `:edited(path, hunks)` or `:renamed(old_path, new_path, hunks)`. Leave out files that your coverage tool never reports on, such as documents, or their reports will count as missing. To insist on a report for an untouched file, name it as `:edited(path, [])`.
-- A `Hunk` is the four numbers of a header from `git diff -U0`, where a count that git leaves out is 1. Every line in a hunk counts as rewritten, so don't use a diff that has context lines.
+- A `Hunk` is the four numbers of a header from `git diff -U0`, where a count that git leaves out is 1. Every line in a hunk counts as rewritten, so don't copy the headers of a diff that has context lines.
 - A `Move { from, to, count }` says that some removed lines are the same code as some added ones, in any file. They're then compared like untouched lines.
 - `change.new_position(path, line)` and `change.old_position(path, line)` map a line to the other side.
 
-**A run** is one run of the whole test suite. Fill it with `add_line(path, line, count)` and `add_branch(path, line, branch, count)`.
+**A run** is one run of the whole test suite. Fill it with `add_lcov(text, root)`, or with `add_line(path, line, count)` and `add_branch(path, line, branch, count)`.
+- `add_lcov` reads each record's `DA` and `BRDA` lines, and numbers each line's branches from 0 within the record. The optional `root` is taken off the paths inside it, and then so is a leading `./`. Records for the same file add up, and empty text adds nothing.
 - Add the counts of 0 too, since a line that isn't listed is taken not to be code. Use `add_file(path)` for a file that was measured and has no code.
 - Add the shards of one run to the same Run. As separate Runs, they'd look flaky.
 - Number each branch within its line, and not by the line that it jumps to, which an edit can shift. Spell paths exactly as the change does.
@@ -65,7 +72,7 @@ demo/main.stet is a larger example, with branches and a function that moves to a
 - If a run's report is missing, pass an empty `Run.new()` in its place. Do that too if it lacks a shard, since some of a file's lines or branches are taken for all of them.
 - If a run lists none of a file's branches while another run on the same side lists some, its report on them is missing. They're unknown on that side, and the file's lines are still judged. The same goes for missing lines. Nothing is missing where no run on a side lists any, so new code's branches go unnoticed if no later run records them.
 
-Input that contradicts itself is refused, with a `BadChange`, a `BadCount` or a `StaleReport` that says where.
+Input that contradicts itself is refused, with a `BadChange`, a `BadCount` or a `StaleReport` that says where. Text that's no diff or no report is refused with a `BadDiff` or a `BadReport`. Each has a `reason`, and the number of the first `line` that can't be right, or of the last if the text ends too soon.
 
 ## What you get
 | Call | What it returns |
@@ -103,6 +110,11 @@ These hold for lines and for branches. Most are stated in proved.stet, and src/d
 - `compare` fails exactly when a run reports on a file that the change has only on the other side.
 - No number in the input can cause an overflow or an index out of range.
 
+**The readers**
+- No text makes `read_diff` or `add_lcov` panic or loop forever.
+- A refused report leaves the run as it was. An accepted one adds just its records' files and counts, with none dropped, by the same rule as `add_line` and `add_branch`. Each line's branches are numbered from 0 in the order listed in their record. What each single line of the text says is only tested.
+- When a file of a diff is read as edited or renamed, its hunks remove exactly its `-` lines and add exactly its `+` lines, whatever the context. Reading the numbers in an `@@` line is only tested.
+
 **The mapping,** for lines 1 to 2^56
 - A Change has just the files that you named, and in both directions each line goes where your hunks, renames and moves put it. No two lines share a position.
 - Each entry pairs a line with itself, or a branch with the one of the same number on that line. It `is_moved` exactly when a move takes it.
@@ -123,6 +135,7 @@ These hold for lines and for branches. Most are stated in proved.stet, and src/d
 - **The summary.** Those of generated projects are read back, to check that their ranges name exactly the findings, that their rows add up to "in all", and that their totals, headline and missing reports are the report's. Fixed examples check the layout. Drawn file names check that none can forge a row, or put a control character in a summary or a refusal.
 - **The rest of a report:** the choice among the other categories, that nothing is listed twice, that lines and branches are kept apart, and the order of entries and of missing reports. Reports are compared with generated projects whose lines know their own history. Those include files that swap or reuse paths, empty runs, runs with none of a file's lines or branches, and reports missing on both sides.
 - **Which file, hunk or move a `BadChange` blames.** Generated diffs are damaged, and checked against a reader that goes line by line. Fixed examples check the wording of each refusal.
-- **That diff_rules.stet reads a hunk as git means it.** test/git.stet has the real git compare 500 random edits, and checks every line's position against the files' text. Three examples have counts that were recorded from gcov, but no test runs a coverage tool.
+- **The rest of the readers:** which text is refused, which line is blamed and why; a diff's files, with their kinds, paths and order; and that each stretch is one hunk, numbered as by `-U0`. Generated diffs and reports are read back, and damaged. test/git_files.stet reads the real git's diffs of copies, renames and binary files with awkward names.
+- **That diff_rules.stet reads a hunk as git means it.** test/git.stet has the real git compare 500 random edits, with context and without, and checks every line's position against the files' text. Three examples have counts that were recorded from gcov, but no test runs a coverage tool.
 
-That each entry has a side and a category is checked at run time. The proofs cover the calls that return, and say nothing of time or memory. test/large.stet runs a million lines.
+That each entry has a side and a category is checked at run time. The proofs cover the calls that return, and say nothing of time or memory. test/large.stet runs a million lines, and test/large_text.stet times the readers on texts of millions of lines.
