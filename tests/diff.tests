@@ -110,34 +110,42 @@ test refusal_of {
 }
 
 test problem_with {
-  binary_files, 6, "Binary files a/x and b/z differ"             => :paths_disagree
+  edit_with_context, 1, "diff --git i/a.c b/a.c"        => :bad_path
+  edit_with_context, 1, `diff --git "a/a.c b/a.c`       => :bad_path
+  edit_with_context, 5, "@@ -1,7"                       => :bad_hunk_header
+  edited_rename, 5, `rename from "x b/y`                => :bad_path
+  edited_rename, 6, `rename to z "é"`                   => :bad_path
+  binary_patch, 4, "delta 2"                            => none
+  binary_patch, 5, ""                                   => :unexpected_line
+  binary_patch, 5, "JcmZQ50ssJX0CN~,"                   => :unexpected_line
+  binary_files, 6, "Binary files a/x and b/z differ"    => :paths_disagree
   binary_files, 6, "Binary files a/x and y and /dev/null differ" => :paths_disagree
-  binary_files, 10, "Binary files a/here and /dev/null differ"   => :paths_disagree
-  binary_files, 10, "Binary files a/gone and /dev/null"          => :unexpected_line
-  binary_files, 11, "@@ -1 +0,0 @@"                              => :unexpected_line
-  binary_patch, 4, "literal x"                                   => :unexpected_line
-  binary_patch, 5, "JcmZQ50ssJX0CNB"                             => :unexpected_line
-  binary_patch, 6, "diff --git a/y b/y"                          => :unexpected_line
-  edit_with_context, 1, `diff --git "a/\351" "b/\351"`           => :path_not_utf8
-  edit_with_context, 2, "index 71ac1b5"                          => :unexpected_line
-  edit_with_context, 2, "index 1..x"                             => :unexpected_line
-  edit_with_context, 2, "index 1..2 x"                           => :unexpected_line
-  edit_with_context, 3, "--- a/b.c"                              => :paths_disagree
-  edit_with_context, 3, "--- /dev/null"                          => :paths_disagree
-  edit_with_context, 4, "+++ b/b.c"                              => :paths_disagree
-  edit_with_context, 4, "+++ a.c"                                => :paths_disagree
-  edit_with_context, 4, `+++ "b/a.c`                             => :bad_path
-  edit_with_context, 5, "diff --git a/x b/x"                     => :unexpected_line
-  edited_rename, 3, "new mode 9"                                 => :unexpected_line
-  edited_rename, 4, "similarity index 101%"                      => :unexpected_line
-  edited_rename, 5, "rename from x"                              => :paths_disagree
-  edited_rename, 5, "rename from x b/z"                          => :paths_disagree
-  edited_rename, 6, "rename to z"                                => :paths_disagree
-  edited_rename, 6, `copy to "z \"é\""`                          => :unexpected_line
-  file_to_link, 5, "+++ b/x"                                     => :paths_disagree
-  file_to_link, 6, "@@ -1 +1 @@"                                 => :misplaced_hunk
-  file_to_link, 11, "--- a/x"                                    => :paths_disagree
-  file_to_link, 13, "@@ -1 +1 @@"                                => :misplaced_hunk
+  binary_files, 10, "Binary files a/here and /dev/null differ" => :paths_disagree
+  binary_files, 10, "Binary files a/gone and /dev/null" => :unexpected_line
+  binary_files, 11, "@@ -1 +0,0 @@"                     => :unexpected_line
+  binary_patch, 4, "literal x"                          => :unexpected_line
+  binary_patch, 5, "JcmZQ50ssJX0CNB"                    => :unexpected_line
+  binary_patch, 6, "diff --git a/y b/y"                 => :unexpected_line
+  edit_with_context, 1, `diff --git "a/\351" "b/\351"`  => :path_not_utf8
+  edit_with_context, 2, "index 71ac1b5"                 => :unexpected_line
+  edit_with_context, 2, "index 1..x"                    => :unexpected_line
+  edit_with_context, 2, "index 1..2 x"                  => :unexpected_line
+  edit_with_context, 3, "--- a/b.c"                     => :paths_disagree
+  edit_with_context, 3, "--- /dev/null"                 => :paths_disagree
+  edit_with_context, 4, "+++ b/b.c"                     => :paths_disagree
+  edit_with_context, 4, "+++ a.c"                       => :paths_disagree
+  edit_with_context, 4, `+++ "b/a.c`                    => :bad_path
+  edit_with_context, 5, "diff --git a/x b/x"            => :unexpected_line
+  edited_rename, 3, "new mode 9"                        => :unexpected_line
+  edited_rename, 4, "similarity index 101%"             => :unexpected_line
+  edited_rename, 5, "rename from x"                     => :paths_disagree
+  edited_rename, 5, "rename from x b/z"                 => :paths_disagree
+  edited_rename, 6, "rename to z"                       => :paths_disagree
+  edited_rename, 6, `copy to "z \"é\""`                 => :unexpected_line
+  file_to_link, 5, "+++ b/x"                            => :paths_disagree
+  file_to_link, 6, "@@ -1 +1 @@"                        => :misplaced_hunk
+  file_to_link, 11, "--- a/x"                           => :paths_disagree
+  file_to_link, 13, "@@ -1 +1 @@"                       => :misplaced_hunk
 }
 
 test "text that ends too soon is refused at its last line" {

@@ -1,4 +1,4 @@
-// Diffs as git printed them.
+// Diffs in the forms that git prints.
 
 pub const edit_with_context = """
   diff --git a/a.c b/a.c
