@@ -1,9 +1,11 @@
 # Notes
 
 ## Open questions
-- Should `git diff --no-index old new` be read? It gives each file two paths, with no `rename` or `copy` line. For now it's refused, as headers that disagree on a path: read as renames, its paths wouldn't match reports whose roots were taken off.
+- What if a rename or a declared move has one path that a pattern matches, and one that none does? For now each path is judged alone. Code that comes out of a left-out path is added, so it needs tests even if it wasn't edited. Code that goes into one is removed, so it's never a loss. Leaving out both paths would hide untested code in a file that no pattern matches.
 
 ## Rules that must always hold
+Rules 1 to 7 are about the files that aren't left out.
+
 1. The gains and losses add up exactly to the change in covered lines, and likewise for branches.
 2. An untouched line is called a loss only if every earlier run covered it and no later run did.
 3. Lines or branches whose report is missing are unknown, and never covered, flaky, lost or untested on that side.
@@ -16,6 +18,8 @@
 10. An LCOV report is read whole, just as if its counts had been added one by one, or it's refused and the run is left as it was.
 11. In an edited or renamed file, exactly the diff's `-` lines are removed and its `+` lines added, whatever the context.
 12. No text crashes either reader, and their time grows in step with its size.
+13. A path that a pattern matches gives no entry, finding or missing report, and is in no total. The report lists it if the change names it or a run reports on it.
+14. Patterns that match nothing change no answer, and nor do the patterns' order and repeats.
 
 ## Other rules
 - A rewritten line is one removal and one addition, even if most of its text is the same.
@@ -31,6 +35,9 @@
 - Hunks may come in any order. They're refused if they overlap, or if the untouched lines between them differ in number on the two sides.
 - A move is refused unless it takes removed lines to added ones, and no line may be in two moves. A copy is an addition.
 - A report on a file that can't be there, such as a deleted file after the change, is refused.
+- A report on a left-out file is never refused as stale. `Change.new` and the readers don't see the patterns, so they refuse bad input even in such a file.
+- A side whose reports are all on left-out files measured nothing, so the pattern `*` makes any change `:inconclusive`.
+- "Left out" counts paths, so a file that's renamed from one left-out path to another counts twice. The number has no commas.
 - Lines are numbered from 1, up to 2^56, and a negative count is refused. A file's length isn't known, so a line past its end isn't noticed.
 - If a path has a line break or another character that's unsafe to print, the summary and the refusals show those characters, and that path's backslashes, as `\xHH`. Entries and failures hold the path as it was given.
 - The summary counts runs from 1, and `MissingReport.runs` has indexes from 0. The summary doesn't list flaky code that the change removed.
