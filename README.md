@@ -57,7 +57,7 @@ demo/main.stet gives its hunks and counts by hand, with branches and a function 
 
 ## What you give it
 **The change** is `Change.new(files, moves)`. A file that it doesn't name is untouched.
-- `coverage.read_diff(text)` makes the files from what `git diff` prints, as text or bytes, in the diff's order. It can have any amount of context. A copy is an added file, a changed binary file is deleted and then added, and a file whose mode alone changed is left out. It refuses a merge's combined diff, color, and prefixes other than `a/` and `b/`. To override a user's settings, give git `--no-color --no-ext-diff --no-textconv --submodule=short --src-prefix=a/ --dst-prefix=b/`.
+- `coverage.read_diff(text)` makes the files from what `git diff` prints, as text or bytes, in the diff's order. It can have any amount of context. A copy is an added file, a changed binary file is deleted and then added, and a file whose mode alone changed is left out. It refuses a merge's combined diff, color, and prefixes other than `a/` and `b/`. It also refuses `git diff --no-index old new`, which gives a file two paths with no rename. To override a user's settings, give git `--no-color --no-ext-diff --no-textconv --submodule=short --src-prefix=a/ --dst-prefix=b/`.
 - Each file is `:added(path)`, `:deleted(path)`, `:edited(path, hunks)` or `:renamed(old_path, new_path, hunks)`. Leave out files that your coverage tool never reports on, such as documents, or their reports will count as missing. To insist on a report for an untouched file, name it as `:edited(path, [])`.
 - A `Hunk` is the four numbers of a header from `git diff -U0`, where a count that git leaves out is 1. Every line in a hunk counts as rewritten, so don't copy the headers of a diff that has context lines.
 - A `Move { from, to, count }` says that some removed lines are the same code as some added ones, in any file. They're then compared like untouched lines.

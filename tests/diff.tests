@@ -148,6 +148,12 @@ test problem_with {
   file_to_link, 13, "@@ -1 +1 @@"                       => :misplaced_hunk
 }
 
+test "what `git diff --no-index old new` prints is refused" {
+  headers = "diff --git a/old/a.c b/new/a.c\nindex 71ac1b5..b48aa94 100644"
+  rest = each("", "\n--- a/old/a.c\n+++ b/new/a.c\n@@ -1 +1 @@\n-a\n+b")
+  expect refusal_of(headers + rest) == (2, :paths_disagree)
+}
+
 test "text that ends too soon is refused at its last line" {
   text = each(first_lines(edit_with_context, each(1..14)), first_lines(edited_rename, each(1..6)))
   expect refusal_of(text) == (text.lines().size, :ends_too_soon)
