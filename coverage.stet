@@ -12,15 +12,16 @@ must only panic explicitly
 import ./src/blocks
 import ./src/breakdown { break_down }
 import ./src/categories
-import ./src/change as changes
+import ./src/change as changes { change_without }
 import ./src/diff
 import ./src/diff_lines
 import ./src/hunks
 import ./src/lcov
 import ./src/missing { is_stale, lists_the_missing, missing_reports }
 import ./src/pairing
+import ./src/patterns { left_out_paths }
 import ./src/report
-import ./src/runs
+import ./src/runs { runs_without }
 
 // The edit.
 pub type Change = changes.Change
@@ -66,7 +67,26 @@ pub fn read_diff(text: [u8]) -> List<FileChange> fails BadDiff {
 
 // Compares runs of the test suite from before a change with runs from after it. The runs on a side
 // should be repeats of the same tests on the same code, since what varies among them is set aside.
-pub fn compare(change: Change, before: [Run], after: [Run]) -> Report fails StaleReport {
+//
+// A path that matches a pattern in `leave_out` is treated as though the change hadn't named it and
+// no run had reported on it. A pattern is an ending such as `*.md`, a folder such as `test/`, or
+// else a whole path.
+pub fn compare(change: Change, before: [Run], after: [Run], leave_out: [Text] = []) -> Report
+    fails StaleReport {
+  paths = left_out_paths(change, before, after, leave_out)
+
+  // This saves copying the runs.
+  if paths.is_empty() { return compare_all(change, before, after) }
+
+  rest = compare_all(
+    change_without(change, paths),
+    runs_without(before, paths),
+    runs_without(after, paths),
+  )
+  Report { ..rest, left_out: paths.keys().sorted() }
+}
+
+fn compare_all(change: Change, before: [Run], after: [Run]) -> Report fails StaleReport {
   claim if succeeds {
     every measure: Measure {
       result.breakdown(measure).explains(change, before, after, measure)

@@ -62,6 +62,15 @@ pub fn BlockIndex.find(self, path: Str, line: Int) -> read Block? {
   if block.holds(path, line) { block } else { none }
 }
 
+// Drops the blocks that start or land in one of the files.
+pub fn BlockIndex.without(self, paths: Set<Text>) -> BlockIndex {
+  BlockIndex {
+    blocks: @blocks.filter(
+      block => not paths.has(block.start.path) and not paths.has(block.target.path)
+    ),
+  }
+}
+
 spec fn are_apart(blocks: [Block]) -> Bool {
   every j, later in blocks {
     every i in 0..j { blocks[i].ends_before(later.start.path, later.start.line) }

@@ -178,6 +178,16 @@ fn paths_on(side: Side, files: [FileChange]) -> Set<Text> fails BadChange {
   paths
 }
 
+// Returns the change as though it hadn't named some paths. A line that it renamed or moved out of
+// one is then added, and a line that went into one is removed.
+pub fn change_without(change: Change, paths: Set<Text>) -> Change {
+  Change { before: change.before.without(paths), after: change.after.without(paths) }
+}
+
+fn SideMap.without(self, paths: Set<Text>) -> SideMap {
+  SideMap { paths: @paths.difference(paths), index: @index.without(paths) }
+}
+
 // Returns where an old line is after the change, or none if it was removed or rewritten.
 pub fn Change.new_position(self, path: Str, line: Int) -> Position? {
   @counterpart(:before, path, line)

@@ -17,6 +17,9 @@ pub data Report {
   // A side has no report on any file. `missing_reports` can't show that unless some file is known
   // to be on that side.
   is_unmeasured: Bool = false,
+  // The paths that a pattern matched, among those that the change names or a run reports on.
+  // They're sorted, and the rest of the report says nothing of them.
+  left_out: List<Text> = [],
 }
 
 pub fn Report.breakdown(self, measure: Measure) -> read Breakdown {

@@ -181,6 +181,11 @@ pub fn reported_paths(runs: [Run]) -> Set<Text> {
   paths
 }
 
+// Returns the runs as though they hadn't reported on some files.
+pub fn runs_without(runs: [Run], paths: Set<Text>) -> List<Run> {
+  runs.map(run => Run { files: run.files.filter((path, _) => not paths.has(path)) })
+}
+
 // Whether none of the runs reported on any file.
 pub fn are_empty(runs: [Run]) -> Bool {
   claim result == says_nothing(runs)

@@ -16,6 +16,7 @@ pub fn Report.summary(self) -> Text {
     section("Missing reports", @missing_rows()),
     breakdown_section("Lines", @lines),
     breakdown_section("Branches", @branches),
+    describe_left_out(@left_out.size),
   ]
 
   sections.filter(text => not text.is_empty()).join("\n\n")
@@ -125,6 +126,12 @@ fn describe_totals(breakdown: Breakdown, side: Side) -> Text {
   }
 
   text
+}
+
+table describe_left_out(count: Int) -> Text {
+  0    => ""
+  1    => "Left out: 1 file"
+  else => "Left out: {count} files"
 }
 
 fn signed(number: Int) -> Text {
