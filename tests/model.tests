@@ -64,15 +64,18 @@ fn World.point(self, at: Int?, side: Side, part: Int) -> Point? {
   Point { path: position.path, line: position.line, branch: branches[part] }
 }
 
+// Nothing tells the package of an untouched file that no run reports on.
+fn World.is_heard_of(self, file: File) -> Bool {
+  @plan.fates[file] is not :untouched
+    or Side.all.any(side => @runs_without(side, file).size < @run_count(side))
+}
+
 fn World.missing_reports(self) -> List<MissingReport> {
   var missing = List<MissingReport>()
   for file in all_files {
-    // Nothing tells the package of an untouched file that no run reports on.
-    is_heard_of = @plan.fates[file] is not :untouched
-      or Side.all.any(side => @runs_without(side, file).size < @run_count(side))
     for side in Side.all {
       path = @path(file, side) else continue
-      if is_heard_of and not @is_reported(side, file) {
+      if @is_heard_of(file) and not @is_reported(side, file) {
         missing.push(MissingReport { side, path, runs: @runs_without(side, file) })
       }
 
@@ -91,14 +94,14 @@ test "it agrees with a project whose lines know their own history" (plan: Plan) 
 }
 
 // Any plan may have these shapes, but too few do to leave it to chance.
-test "it agrees when files take each other's paths" (plan: Plan) {
-  shapes: List<[Fate; 4]> = [
-    [:renamed(true), :renamed(true), :edited, :untouched],  // Two files swap names.
-    [:renamed(false), :added(true), :edited, :untouched],  // A new one is where a renamed one was.
-    [:deleted, :renamed(true), :renamed(true), :added(true)],  // Each replaces the one before it.
-  ]
+const reused_paths: List<[Fate; 4]> = [
+  [:renamed(true), :renamed(true), :edited, :untouched],  // Two files swap names.
+  [:renamed(false), :added(true), :edited, :untouched],  // A new one is where a renamed one was.
+  [:deleted, :renamed(true), :renamed(true), :added(true)],  // Each replaces the one before it.
+]
 
-  for fates in shapes {
+test "it agrees when files take each other's paths" (plan: Plan) {
+  for fates in reused_paths {
     world = Plan { ..plan, fates }.world()
     expect world.path(1, :after) == world.path(0, :before)
     expect_agreement(world)
@@ -133,9 +136,40 @@ test "it agrees when one of three runs has no lines of a file, and one has no br
   expect_agreement(Plan { ..plan, blanks, spare_runs: [[false; 3]; 2] }.world())
 }
 
-fn expect_agreement(world: World) {
+// Chooses among all the paths that a project can have, and returns them sorted.
+fn chosen_paths(choices: [Bool; 8]) -> List<Text> {
+  paths = all_files.map(file => "new_{file}.c") + all_files.map(file => "old_{file}.c")
+  List.filled_by(paths.size, at => at).filter(at => choices[at]).map(at => paths[at])
+}
+
+test "it agrees when some paths are left out" (plan: Plan, choices: [Bool; 8]) {
+  for fates in [plan.fates] + reused_paths {
+    expect_agreement(Plan { ..plan, fates }.world(), chosen_paths(choices))
+  }
+}
+
+test "the order of patterns, repeats and those that match nothing make no difference" (
+  plan: Plan,
+  choices: [Bool; 8],
+) {
+  world = plan.world()
+  unmatched: List<Text> = ["", "old_", "old_0.c/", "*.C", "old_*"]
+  expect world.report(unmatched) == world.report()
+
+  patterns = chosen_paths(choices) + ["*3.c"]
+  expect world.report(patterns.reversed() + unmatched + patterns) == world.report(patterns)
+}
+
+fn World.unless_left_out(self, row: Int?, side: Side, left_out: [Text]) -> Int? {
+  if left_out.has(@position(try row, side).path) { none } else { row }
+}
+
+// `left_out` has whole paths, sorted.
+fn expect_agreement(world: World, left_out: [Text] = []) {
   var expected = Set<Outline>(), net_change = 0
-  for (old_row, new_row) in world.histories() {
+  for (source, target) in world.histories() {
+    old_row = world.unless_left_out(source, :before, left_out)
+    new_row = world.unless_left_out(target, :after, left_out)
     is_moved = old_row is not none and new_row is not none and old_row != new_row
     for part in 0..3 {
       category = world.category(old_row, new_row, part) else continue
@@ -152,7 +186,12 @@ fn expect_agreement(world: World) {
     }
   }
 
-  report = world.report()
+  report = world.report(left_out)
+  heard_of = all_files
+    .filter(file => world.is_heard_of(file))
+    .flat_map(file => Side.all.filter_map(side => world.path(file, side)))
+  expect report.left_out == left_out.filter(path => heard_of.has(path))
+
   entries = report.lines.entries + report.branches.entries
   expect entries.size == expected.size
   expect Set.of(
@@ -177,12 +216,13 @@ fn expect_agreement(world: World) {
       .is_sorted()
   }
 
-  missing = world.missing_reports()
+  missing = world.missing_reports().filter(each => not left_out.has(each.path))
   expect report.missing_reports == missing
 
   is_measured = Side.all.all(
     side => all_files.any(
-      file => world.path(file, side) is not none
+      file => world.path(file, side) is some(path)
+        and not left_out.has(path)
         and world.runs_without(side, file).size < world.run_count(side)
     )
   )

@@ -269,6 +269,6 @@ pub fn World.counts(self, at: Int?, side: Side, part: Int) -> List<Count> {
   })
 }
 
-pub fn World.report(self) -> Report {
-  compare(Change.new(@files(), @moves()), @runs(:before), @runs(:after))
+pub fn World.report(self, leave_out: [Text] = []) -> Report {
+  compare(Change.new(@files(), @moves()), @runs(:before), @runs(:after), leave_out)
 }
