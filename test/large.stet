@@ -1,7 +1,8 @@
 // Compares three runs on each side of a change to a project with a million lines of code and half a
-// million branches. The change has 20,000 hunks and 10,000 moves.
+// million branches. The change has 20,000 hunks and 10,000 moves. Then it compares them again, with
+// 1,000 patterns that leave out one end of every move.
 
-import coverage { Change, FileChange, Hunk, Move, Position, Run, Side }
+import coverage { Change, FileChange, Hunk, Move, Position, Report, Run, Side }
 
 const file_count = 2_000
 const lines_per_file = 500
@@ -50,10 +51,7 @@ fn large_run(side: Side, number: Int) -> Run {
   run
 }
 
-fn main() -> u8 {
-  before = List.filled_by(3, number => large_run(:before, number))
-  after = List.filled_by(3, number => large_run(:after, number))
-  report = coverage.compare(large_change(), before, after)
+fn has_numbers(report: Report, expected: [Int]) -> Bool {
   found = [
     report.lines.entries.size,
     report.lines.net_change(),
@@ -62,9 +60,22 @@ fn main() -> u8 {
     report.untested_additions().size,
     report.indirect_losses().size,
     report.summary().count("implementation.c"),
+    report.left_out.size,
   ]
 
-  if found == [1_010_000, -30_000, 10_000, 10_000, 10_000, 30_000, 50_000] { return 0 }
+  if found[..] == expected { return true }
   Log.line("found {found}")
-  1
+  false
+}
+
+fn main() -> u8 {
+  change = large_change()
+  before = List.filled_by(3, number => large_run(:before, number))
+  after = List.filled_by(3, number => large_run(:after, number))
+  whole = [1_010_000, -30_000, 10_000, 10_000, 10_000, 30_000, 50_000, 0]
+  if not has_numbers(coverage.compare(change, before, after), whole) { return 1 }
+
+  patterns = List.filled_by(file_count / 2, number => "src/components/module_{2 * number}/")
+  half = [510_000, -15_000, 5_000, 0, 5_000, 15_000, 25_000, 1_000]
+  if has_numbers(coverage.compare(change, before, after, patterns), half) { 0 } else { 1 }
 }
