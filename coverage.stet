@@ -71,7 +71,7 @@ pub fn read_diff(text: [u8]) -> List<FileChange> fails BadDiff {
 // A path that matches a pattern in `leave_out` is treated as though the change hadn't named it and
 // no run had reported on it. A pattern is an ending such as `*.md`, a folder such as `test/`, or
 // else a whole path.
-pub fn compare(change: Change, before: [Run], after: [Run], leave_out: [Text] = []) -> Report
+pub fn compare(change: Change, before: [Run], after: [Run], leave_out: [Str] = []) -> Report
     fails StaleReport {
   paths = left_out_paths(change, before, after, leave_out)
 

@@ -4,7 +4,7 @@ import ./change { Change }
 import ./runs { Run, reported_paths }
 
 // Returns the paths that match a pattern, among those that the change names or a run reports on.
-pub fn left_out_paths(change: Change, before: [Run], after: [Run], patterns: [Text]) -> Set<Text> {
+pub fn left_out_paths(change: Change, before: [Run], after: [Run], patterns: [Str]) -> Set<Text> {
   var paths = reported_paths(before).union(reported_paths(after))
   paths.extend(change.paths(:before))
   paths.extend(change.paths(:after))

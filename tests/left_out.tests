@@ -159,3 +159,8 @@ test "a large count is written like the summary's other numbers" {
   expect compare(change, runs_of_a(["1"]), [later_run()], ["test/", "*.md"]).summary()
     == "{clean_summary}\n\nLeft out: 1202 files"
 }
+
+test "the patterns can be the lines of a text" {
+  report = compare(change_with(), runs_of_a(["1"]), [later_run()], "test/\n\n*.md\n".lines())
+  expect report.left_out == ["README.md", "test/t.c"]
+}
