@@ -15,13 +15,12 @@ fn run_of(lcov_file: Path, root: Str) -> Run {
 }
 
 fn main() -> u8 {
-  // From `git diff OLD NEW > change.diff`. Drop files that are never measured, such as documents.
-  var files = coverage.read_diff(io.read("change.diff"))
-  files.retain(file => not (file.path(:after) else file.path(:before) else "").ends_with(".md"))
+  // From `git diff OLD NEW > change.diff`.
+  change = Change.new(coverage.read_diff(io.read("change.diff")))
 
   before = [run_of("old-1.info", "/ci/old"), run_of("old-2.info", "/ci/old")]
   after = [run_of("new-1.info", "/ci/new"), run_of("new-2.info", "/ci/new")]
-  report = coverage.compare(Change.new(files), before, after)
+  report = coverage.compare(change, before, after, leave_out: ["test/", "*.md", "package.json"])
 
   Console.print(report.summary())
   if report.verdict() is :clean { 0 } else { 1 }
@@ -48,6 +47,8 @@ Lines
    0  still covered (1)
   -1  was covered, now flaky (1)
   -1  in all
+
+Left out: 2 files
 ```
 Reading text has two limits:
 - **Text that's cut off between hunks, files or records looks whole.** So does a diff that stops after the headers of a rename or a new mode. Check that git and your coverage tool succeeded.
@@ -57,8 +58,8 @@ demo/main.stet gives its hunks and counts by hand, with branches and a function 
 
 ## What you give it
 **The change** is `Change.new(files, moves)`. A file that it doesn't name is untouched.
-- `coverage.read_diff(text)` makes the files from what `git diff` prints, as text or bytes, in the diff's order. It can have any amount of context. A copy is an added file, a changed binary file is deleted and then added, and a file whose mode alone changed is left out. It refuses a merge's combined diff, color, and prefixes other than `a/` and `b/`. It also refuses `git diff --no-index old new`, which gives a file two paths with no rename. To override a user's settings, give git `--no-color --no-ext-diff --no-textconv --submodule=short --src-prefix=a/ --dst-prefix=b/`.
-- Each file is `:added(path)`, `:deleted(path)`, `:edited(path, hunks)` or `:renamed(old_path, new_path, hunks)`. Leave out files that your coverage tool never reports on, such as documents, or their reports will count as missing. To insist on a report for an untouched file, name it as `:edited(path, [])`.
+- `coverage.read_diff(text)` makes the files from what `git diff` prints, as text or bytes, in the diff's order. It can have any amount of context. A copy is an added file, a changed binary file is deleted and then added, and a file whose mode alone changed is skipped. It refuses a merge's combined diff, color, and prefixes other than `a/` and `b/`. It also refuses `git diff --no-index old new`, which gives a file two paths with no rename. To override a user's settings, give git `--no-color --no-ext-diff --no-textconv --submodule=short --src-prefix=a/ --dst-prefix=b/`.
+- Each file is `:added(path)`, `:deleted(path)`, `:edited(path, hunks)` or `:renamed(old_path, new_path, hunks)`. Give `compare` patterns for files that your coverage tool never reports on, such as documents, or their reports will count as missing. To insist on a report for an untouched file, name it as `:edited(path, [])`.
 - A `Hunk` is the four numbers of a header from `git diff -U0`, where a count that git leaves out is 1. Every line in a hunk counts as rewritten, so don't copy the headers of a diff that has context lines.
 - A `Move { from, to, count }` says that some removed lines are the same code as some added ones, in any file. They're then compared like untouched lines.
 - `change.new_position(path, line)` and `change.old_position(path, line)` map a line to the other side.
@@ -72,6 +73,11 @@ demo/main.stet gives its hunks and counts by hand, with branches and a function 
 - If a run's report is missing, pass an empty `Run.new()` in its place. Do that too if it lacks a shard, since some of a file's lines or branches are taken for all of them.
 - If a run lists none of a file's branches while another run on the same side lists some, its report on them is missing. They're unknown on that side, and the file's lines are still judged. The same goes for missing lines. Nothing is missing where no run on a side lists any, so new code's branches go unnoticed if no later run records them.
 
+**The patterns** are optional, as in `compare(change, before, after, leave_out: ["test/", "*.md"])`. A path that matches any of them is left out, as though the change hadn't named it and no run had reported on it. So it gives no entries, findings or missing reports, and is in no total.
+- A pattern that begins with `*` matches each path that ends with the rest of it. Any other that ends with `/` matches each path that begins with it. Any other matches just that path.
+- No other character is special, so `src/*.c` doesn't match src/a.c. Case matters, and a pattern that matches nothing is no error.
+- The two paths of a rename or a move are matched separately. Code that comes out of a left-out path counts as added, and code that goes into one counts as removed.
+
 Input that contradicts itself is refused, with a `BadChange`, a `BadCount` or a `StaleReport` that says where. Text that's no diff or no report is refused with a `BadDiff` or a `BadReport`. Each has a `reason`, and the number of the first `line` that can't be right, or of the last if the text ends too soon.
 
 ## What you get
@@ -81,7 +87,8 @@ Input that contradicts itself is refused, with a `BadChange`, a `BadCount` or a 
 | `report.untested_additions()` | The added lines and branches that no later run covered. |
 | `report.indirect_losses()` | The untouched or moved ones that every earlier run covered and no later run did. |
 | `report.missing_reports` | Where coverage is unknown. Each has a `side`, a `path`, what it `lacks` (`:whole_file`, `:lines` or `:branches`, in that order) and the `runs` that lack it. A run that lacks the whole file is named for that alone. |
-| `report.summary()` | All of that as text. |
+| `report.left_out` | The paths that were left out, among those that the change names or a run reports on, sorted and once each. |
+| `report.summary()` | All of that as text. If any paths were left out, it ends with how many. |
 | `report.lines`, `report.branches` | A `Breakdown`, with `entries`, `entries_in(category)`, `count(category)`, `effect(category)`, `total(side, coverage)` and `net_change()`. |
 
 An `Entry` is one line or branch, with its category, and its position and coverage `before` and `after`. `entry.point()` is where it is now, or where it was if it's been removed. It counts as covered on a side only if every run there covered it. Each entry is in one category, which says what it did to the number that are covered:
