@@ -19,7 +19,7 @@ import ./src/hunks
 import ./src/lcov
 import ./src/missing { is_stale, lists_the_missing, missing_reports }
 import ./src/pairing
-import ./src/patterns { left_out_paths }
+import ./src/patterns { is_heard_of, is_matched, left_out_paths }
 import ./src/report
 import ./src/runs { runs_without }
 
@@ -73,36 +73,60 @@ pub fn read_diff(text: [u8]) -> List<FileChange> fails BadDiff {
 // else a whole path.
 pub fn compare(change: Change, before: [Run], after: [Run], leave_out: [Str] = []) -> Report
     fails StaleReport {
-  paths = left_out_paths(change, before, after, leave_out)
+  claim if succeeds and leave_out.is_empty() { is_true_report(result, change, before, after) }
 
-  // This saves copying the runs.
-  if paths.is_empty() { return compare_all(change, before, after) }
+  claim if succeeds {
+    every path: Text {
+      result.left_out.has(path)
+        == (is_heard_of(path, change, before, after) and is_matched(path, leave_out))
+    }
+  }
 
+  claim if succeeds {
+    every at in 1..result.left_out.size { result.left_out[at - 1] < result.left_out[at] }
+  }
+
+  // Nothing is refused but a report on a file that isn't there, and isn't left out.
+  claim fails == any path: Text {
+    not is_matched(path, leave_out)
+      and (is_stale(change, :before, path, before) or is_stale(change, :after, path, after))
+  }
+
+  claim if fails stale {
+    not is_matched(stale.path, leave_out)
+      and is_stale(
+        change,
+        stale.side,
+        stale.path,
+        if stale.side is :before { before } else { after },
+      )
+  }
+
+  // Paths are only gathered if there's a pattern, and the runs only copied if one matches.
+  if leave_out.is_empty() { return compare_all(change, before, after) }
+  left_out = left_out_paths(change, before, after, leave_out)
+  if left_out.is_empty() { return compare_all(change, before, after) }
+
+  paths = Set.of(left_out)
   rest = compare_all(
     change_without(change, paths),
     runs_without(before, paths),
     runs_without(after, paths),
   )
-  Report { ..rest, left_out: paths.keys().sorted() }
+  Report { ..rest, left_out }
 }
 
 fn compare_all(change: Change, before: [Run], after: [Run]) -> Report fails StaleReport {
   claim if succeeds {
+    is_true_report(result, change, before, after) and result.left_out.is_empty()
+  }
+
+  claim if succeeds {
     every measure: Measure {
-      result.breakdown(measure).explains(change, before, after, measure)
+      every entry in result.breakdown(measure).entries { entry.is_from(before, after) }
     }
   }
 
-  claim if succeeds {
-    lists_the_missing(result.missing_reports, change, :before, before, after)
-      and lists_the_missing(result.missing_reports, change, :after, after, before)
-  }
-
-  claim if succeeds {
-    result.is_unmeasured == (runs.says_nothing(before) or runs.says_nothing(after))
-  }
-
-  // Nothing is refused but a report on a file that isn't there.
   claim fails == any path: Text {
     is_stale(change, :before, path, before) or is_stale(change, :after, path, after)
   }
@@ -119,4 +143,14 @@ fn compare_all(change: Change, before: [Run], after: [Run]) -> Report fails Stal
     missing_reports: missing_before + missing_after,
     is_unmeasured: runs.are_empty(before) or runs.are_empty(after),
   }
+}
+
+// The report's entries, totals and gaps are those of the change and the runs.
+spec fn is_true_report(answer: Report, change: Change, before: [Run], after: [Run]) -> Bool {
+  (every measure: Measure {
+    answer.breakdown(measure).explains(change, before, after, measure)
+  })
+    and lists_the_missing(answer.missing_reports, change, :before, before, after)
+    and lists_the_missing(answer.missing_reports, change, :after, after, before)
+    and answer.is_unmeasured == (runs.says_nothing(before) or runs.says_nothing(after))
 }

@@ -3,14 +3,16 @@
 import ./coverage {
   Category, Change, Entry, FileChange, Hunk, Measure, Move, Point, Report, Run, Side, compare,
 }
+import ./src/change as changes { change_without }
 import ./src/diff_rules {
   Place, destination, is_consistent, is_in_move, is_line, is_named, opposite, place_of,
 }
 import ./src/missing { ReportPart, is_missing }
-import ./src/pairing { carried_back, covered_count }
+import ./src/pairing { carried, carried_back, covered_count }
+import ./src/patterns as matching { is_heard_of, is_matched, left_out_paths, only_matching_matters }
 import ./src/runs as counts {
-  always_ran, coverage_of, is_known, is_listed, is_reported, listed_points, never_ran, says_nothing,
-  varies,
+  always_ran, coverage_of, is_known, is_listed, is_reported, listed_points, never_ran, runs_without,
+  says_nothing, varies,
 }
 
 // A change is refused only if it contradicts itself, and runs only if one reports on a file that
@@ -94,6 +96,18 @@ pub proof fn additions_are_in_named_files(
   claim if Change.new(files, moves) returns change
       and compare(change, before, after) returns report {
     every entry in report.untested_additions() { is_named(files, :after, entry.point().path) }
+  }
+
+  if Change.new(files, moves) returns change and compare(change, before, after) returns report {
+    prove every entry in report.untested_additions() {
+      is_named(files, :after, entry.point().path)
+    } by {
+      point = entry.point()
+      untested_additions_are_exact(change, before, after, point)
+      prove change.old_position(point.path, point.line) is none and never_ran(point, after)
+      prove point.line >= 1
+      prove change.paths(:after).has(point.path)
+    }
   }
 }
 
@@ -211,6 +225,10 @@ pub proof fn every_loss_is_reported(
 
   carried_back(was, :before, change)
   if compare(change, before, after) returns report {
+    prove report.breakdown(now.measure()).explains(change, before, after, now.measure())
+    prove carried(was, :before, change) == now
+    prove carried(now, :after, change) == was
+    prove was.measure() == now.measure()
     entries = report.breakdown(now.measure()).entries
     if entries.first_where(entry => entry.state(:after)?.point == now) is some(found) {
       prove found.category == :lost
@@ -342,6 +360,10 @@ proof fn one_sided_code_is_shown(
 
   carried_back(was, :before, change)
   if compare(change, before, after) returns report {
+    prove report.breakdown(now.measure()).explains(change, before, after, now.measure())
+    prove carried(was, :before, change) == now
+    prove carried(now, :after, change) == was
+    prove was.measure() == now.measure()
     entries = report.breakdown(now.measure()).entries
     prove any entry in entries { entry.state(:after)?.point == now }
     if entries.first_where(entry => entry.state(:after)?.point == now) is some(found) {
@@ -497,4 +519,259 @@ pub proof fn half_a_report_is_unknown(
 // Both are lines of one file, or both are branches of it.
 spec fn are_alike(point: Point, other: Point) -> Bool {
   point.path == other.path and (point.branch is none) == (other.branch is none)
+}
+
+// With patterns, the report is that of the change and the runs without the left-out paths. So all
+// the laws above hold of what remains.
+pub proof fn the_rest_is_compared_as_usual(
+  change: Change,
+  before: [Run],
+  after: [Run],
+  patterns: [Str],
+) {
+  spec paths = Set.of(left_out_paths(change, before, after, patterns))
+
+  require not left_out_paths(change, before, after, patterns).is_empty()
+
+  claim if compare(change, before, after, patterns) returns report {
+    compare(
+      change_without(change, paths),
+      runs_without(before, paths),
+      runs_without(after, paths),
+    ) returns rest and identical(report, Report { ..rest, left_out: report.left_out })
+  }
+}
+
+pub proof fn unmatched_patterns_change_nothing(
+  change: Change,
+  before: [Run],
+  after: [Run],
+  patterns: [Str],
+) {
+  require every path: Text {
+    not (is_heard_of(path, change, before, after) and is_matched(path, patterns))
+  }
+
+  claim (compare(change, before, after, patterns) succeeds)
+    == (compare(change, before, after) succeeds)
+  claim if compare(change, before, after, patterns) returns report
+      and compare(change, before, after) returns plain {
+    identical(report, plain) and report.left_out.is_empty()
+  }
+}
+
+pub proof fn order_and_repeats_change_nothing(
+  change: Change,
+  before: [Run],
+  after: [Run],
+  patterns: [Str],
+  others: [Str],
+) {
+  require every pattern in patterns { others.has(pattern) }
+  require every pattern in others { patterns.has(pattern) }
+
+  claim (compare(change, before, after, patterns) succeeds)
+    == (compare(change, before, after, others) succeeds)
+  claim if compare(change, before, after, patterns) returns report
+      and compare(change, before, after, others) returns other {
+    identical(report, other)
+  }
+
+  only_matching_matters(change, before, after, patterns, others)
+}
+
+// Findings and totals are made of entries, so a left-out file is in none of those either.
+pub proof fn a_left_out_file_gives_nothing(
+  change: Change,
+  before: [Run],
+  after: [Run],
+  patterns: [Str],
+  side: Side,
+  measure: Measure,
+) {
+  claim if compare(change, before, after, patterns) returns report {
+    every entry in report.breakdown(measure).entries {
+      if entry.state(side) is some(state) { not is_matched(state.point.path, patterns) }
+    }
+  }
+
+  claim if compare(change, before, after, patterns) returns report {
+    every missing in report.missing_reports { not is_matched(missing.path, patterns) }
+  }
+
+  left_out = left_out_paths(change, before, after, patterns)
+  if left_out.is_empty() {
+    unmatched_patterns_change_nothing(change, before, after, patterns)
+    no_path_is_made_up(change, before, after, side, measure)
+    return
+  }
+
+  paths = Set.of(left_out)
+  rest = change_without(change, paths)
+  earlier = runs_without(before, paths)
+  later = runs_without(after, paths)
+  prove every path: Text {
+    if is_heard_of(path, rest, earlier, later) { not is_matched(path, patterns) }
+  }
+
+  the_rest_is_compared_as_usual(change, before, after, patterns)
+  no_path_is_made_up(rest, earlier, later, side, measure)
+}
+
+proof fn no_path_is_made_up(
+  change: Change,
+  before: [Run],
+  after: [Run],
+  side: Side,
+  measure: Measure,
+) {
+  claim if compare(change, before, after) returns report {
+    every entry in report.breakdown(measure).entries {
+      if entry.state(side) is some(state) { is_heard_of(state.point.path, change, before, after) }
+    }
+  }
+
+  claim if compare(change, before, after) returns report {
+    every missing in report.missing_reports { is_heard_of(missing.path, change, before, after) }
+  }
+
+  if compare(change, before, after) returns report {
+    prove every entry in report.breakdown(measure).entries {
+      if entry.state(side) is some(state) { is_heard_of(state.point.path, change, before, after) }
+    } by {
+      prove entry.is_from(before, after)
+      if entry.state(side) is some(here) and entry.state(side.other()) is some(there) {
+        prove carried(here.point, side, change) == there.point
+        prove here.point.path == there.point.path or change.paths(side).has(here.point.path)
+      }
+    }
+  }
+}
+
+// No pattern hides new untested code in a file that it doesn't match, even if that code was brought
+// in from one that it does.
+pub proof fn patterns_hide_no_other_addition(
+  change: Change,
+  before: [Run],
+  after: [Run],
+  patterns: [Str],
+  point: Point,
+) {
+  require not is_matched(point.path, patterns), never_ran(point, after)
+  require if change.old_position(point.path, point.line) is some(was) {
+    is_matched(was.path, patterns)
+  }
+
+  claim if compare(change, before, after, patterns) returns report {
+    any entry in report.untested_additions() { entry.point() == point }
+  }
+
+  if compare(change, before, after, patterns) returns report {
+    left_out = left_out_paths(change, before, after, patterns)
+    paths = Set.of(left_out)
+    origin_is_left_out(change, before, after, patterns, point)
+    if left_out.is_empty() {
+      unmatched_patterns_change_nothing(change, before, after, patterns)
+      addition_is_in_report(change, before, after, report, point)
+    } else {
+      the_rest_is_compared_as_usual(change, before, after, patterns)
+      prove not paths.has(point.path)
+      other_coverage_is_kept(after, paths, point)
+      rest = change_without(change, paths)
+      earlier = runs_without(before, paths)
+      later = runs_without(after, paths)
+      prove is_untested_addition(rest, later, point)
+      prove compare(rest, earlier, later) succeeds
+      if compare(rest, earlier, later) returns usual {
+        prove identical(usual.lines, report.lines) and identical(usual.branches, report.branches)
+        addition_is_in_report(rest, earlier, later, report, point)
+        prove any entry in report.untested_additions() { entry.point() == point }
+      }
+    }
+  }
+}
+
+proof fn origin_is_left_out(
+  change: Change,
+  before: [Run],
+  after: [Run],
+  patterns: [Str],
+  point: Point,
+) {
+  require not is_matched(point.path, patterns)
+
+  claim if change.old_position(point.path, point.line) is some(was)
+      and is_matched(was.path, patterns) {
+    left_out_paths(change, before, after, patterns).has(was.path)
+      and Set.of(left_out_paths(change, before, after, patterns)).has(was.path)
+  }
+
+  prove if change.old_position(point.path, point.line) is some(was) {
+    was.path == point.path or change.paths(:before).has(was.path)
+  }
+}
+
+proof fn addition_is_in_report(
+  change: Change,
+  before: [Run],
+  after: [Run],
+  report: Report,
+  point: Point,
+) {
+  require is_untested_addition(change, after, point)
+  require compare(change, before, after) returns usual
+    and identical(usual.lines, report.lines)
+    and identical(usual.branches, report.branches)
+
+  claim any entry in report.untested_additions() { entry.point() == point }
+
+  untested_additions_are_exact(change, before, after, point)
+  if compare(change, before, after) returns usual
+      and usual.untested_additions().first_where(entry => entry.point() == point) is some(found) {
+    prove report.untested_additions().has(found)
+  }
+}
+
+// Nor does one hide a loss in code that's outside the left-out files on both sides.
+pub proof fn patterns_hide_no_other_loss(
+  change: Change,
+  before: [Run],
+  after: [Run],
+  patterns: [Str],
+  was: Point,
+  now: Point,
+) {
+  require not is_matched(was.path, patterns), not is_matched(now.path, patterns)
+  require is_loss(change, before, after, was, now)
+
+  claim if compare(change, before, after, patterns) returns report {
+    any entry in report.indirect_losses() { entry.after?.point == now }
+  }
+
+  left_out = left_out_paths(change, before, after, patterns)
+  if left_out.is_empty() {
+    unmatched_patterns_change_nothing(change, before, after, patterns)
+    every_loss_is_reported(change, before, after, was, now)
+    return
+  }
+
+  paths = Set.of(left_out)
+  the_rest_is_compared_as_usual(change, before, after, patterns)
+  other_coverage_is_kept(before, paths, was)
+  other_coverage_is_kept(after, paths, now)
+  prove becomes(change_without(change, paths), was, now)
+  every_loss_is_reported(
+    change_without(change, paths),
+    runs_without(before, paths),
+    runs_without(after, paths),
+    was,
+    now,
+  )
+}
+
+proof fn other_coverage_is_kept(runs: [Run], paths: Set<Text>, point: Point) {
+  require not paths.has(point.path)
+
+  claim if always_ran(point, runs) { always_ran(point, runs_without(runs, paths)) }
+  claim if never_ran(point, runs) { never_ran(point, runs_without(runs, paths)) }
 }

@@ -64,6 +64,13 @@ pub fn BlockIndex.find(self, path: Str, line: Int) -> read Block? {
 
 // Drops the blocks that start or land in one of the files.
 pub fn BlockIndex.without(self, paths: Set<Text>) -> BlockIndex {
+  claim every block: Block {
+    result.blocks.has(block)
+      == (@blocks.has(block)
+        and not paths.has(block.start.path)
+        and not paths.has(block.target.path))
+  }
+
   BlockIndex {
     blocks: @blocks.filter(
       block => not paths.has(block.start.path) and not paths.has(block.target.path)

@@ -12,6 +12,7 @@ pub type Breakdown { pub readonly entries: List<Entry> }
 
 pub fn break_down(change: Change, before: [Run], after: [Run], measure: Measure) -> Breakdown {
   claim result.explains(change, before, after, measure)
+  claim every entry in result.entries { entry.is_from(before, after) }
 
   var entries = pair_up(change, before, after, measure)
   entries.sort_by(entry => {

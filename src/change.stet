@@ -181,6 +181,8 @@ fn paths_on(side: Side, files: [FileChange]) -> Set<Text> fails BadChange {
 // Returns the change as though it hadn't named some paths. A line that it renamed or moved out of
 // one is then added, and a line that went into one is removed.
 pub fn change_without(change: Change, paths: Set<Text>) -> Change {
+  claim result.is_rest_of(change, paths)
+
   Change { before: change.before.without(paths), after: change.after.without(paths) }
 }
 
@@ -246,6 +248,25 @@ spec fn Change.maps_as_described(
 ) -> Bool {
   place_of(@counterpart(side, path, line)) == destination(files, moves, side, path, line)
     and @is_moved(side, path, line) == any move in moves { is_in_move(move, side, path, line) }
+}
+
+// It names just the whole change's other paths, and their lines go where they did, unless that's in
+// one of `paths`.
+pub spec fn Change.is_rest_of(self, whole: Change, paths: Set<Text>) -> Bool {
+  every side: Side {
+    every path: Text {
+      @paths(side).has(path) == (whole.paths(side).has(path) and not paths.has(path))
+        and every line: Int {
+          if not paths.has(path) {
+            if whole.counterpart(side, path, line) is some(there) and not paths.has(there.path) {
+              @counterpart(side, path, line) == there
+            } else {
+              @counterpart(side, path, line) is none
+            }
+          }
+        }
+    }
+  }
 }
 
 spec fn leads_to(here: SideMap, there: SideMap) -> Bool {

@@ -30,6 +30,7 @@ pub fn Entry.coverage(self, side: Side) -> Coverage? { @state(side)?.coverage }
 // Returns an entry for each line or branch that some run lists, in no particular order.
 pub fn pair_up(change: Change, before: [Run], after: [Run], measure: Measure) -> List<Entry> {
   claim describes(result, change, before, after, measure)
+  claim every entry in result { entry.is_from(before, after) }
   claim result.count(entry => entry.coverage(:before) == :covered)
     == covered_count(listed_points(before, measure), before)
   claim result.count(entry => entry.coverage(:after) == :covered)
@@ -145,6 +146,12 @@ pub spec fn describes(
   (every entry in entries { is_true_entry(entry, change, before, after) })
     and lists_all(entries, :before, before, measure)
     and lists_all(entries, :after, after, measure)
+}
+
+// Some run lists it, on one side or the other.
+pub spec fn Entry.is_from(self, before: [Run], after: [Run]) -> Bool {
+  (@before is some(was) and is_listed(was.point, before))
+    or (@after is some(now) and is_listed(now.point, after))
 }
 
 spec fn lists_all(entries: [Entry], side: Side, runs: [Run], measure: Measure) -> Bool {

@@ -35,5 +35,5 @@ test "a path is found on either side of the change, and in any run" {
   later.add_file("later.md")
   change = Change.new([:renamed("old.md", "new.md", []), :added("a.c")])
   expect left_out_paths(change, [Run.new(), earlier], [later, Run.new()], ["*.md", "unheard_of.c"])
-    == Set<Text>.of(["earlier.md", "later.md", "old.md", "new.md"])
+    == ["earlier.md", "later.md", "new.md", "old.md"]
 }

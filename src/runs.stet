@@ -183,7 +183,16 @@ pub fn reported_paths(runs: [Run]) -> Set<Text> {
 
 // Returns the runs as though they hadn't reported on some files.
 pub fn runs_without(runs: [Run], paths: Set<Text>) -> List<Run> {
-  runs.map(run => Run { files: run.files.filter((path, _) => not paths.has(path)) })
+  claim result.size == runs.size
+  claim every at, run in result { run.is_rest_of(runs[at], paths) }
+
+  runs.map(run => run.without(paths))
+}
+
+fn Run.without(self, paths: Set<Text>) -> Run {
+  claim result.is_rest_of(self, paths)
+
+  Run { files: @files.filter((path, _) => not paths.has(path)) }
 }
 
 // Whether none of the runs reported on any file.
@@ -307,6 +316,16 @@ spec fn has_count(counts: [Count], point: Point, has_run: Bool) -> Bool {
   any count in counts {
     count.line == point.line and count.branch == point.branch and count.has_run == has_run
   }
+}
+
+// The run says nothing of `paths`, and the same as the whole one of every other file.
+pub spec fn Run.is_rest_of(self, whole: Run, paths: Set<Text>) -> Bool {
+  (every path: Text {
+    @has_report(path) == (whole.has_report(path) and not paths.has(path))
+  })
+    and every point: Point {
+      if paths.has(point.path) { @ran(point) is none } else { @ran(point) == whole.ran(point) }
+    }
 }
 
 pub spec fn is_reported(path: Str, runs: [Run]) -> Bool {
