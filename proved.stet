@@ -226,9 +226,6 @@ pub proof fn every_loss_is_reported(
   carried_back(was, :before, change)
   if compare(change, before, after) returns report {
     prove report.breakdown(now.measure()).explains(change, before, after, now.measure())
-    prove carried(was, :before, change) == now
-    prove carried(now, :after, change) == was
-    prove was.measure() == now.measure()
     entries = report.breakdown(now.measure()).entries
     if entries.first_where(entry => entry.state(:after)?.point == now) is some(found) {
       prove found.category == :lost
@@ -362,13 +359,9 @@ proof fn one_sided_code_is_shown(
   if compare(change, before, after) returns report {
     prove report.breakdown(now.measure()).explains(change, before, after, now.measure())
     prove carried(was, :before, change) == now
-    prove carried(now, :after, change) == was
     prove was.measure() == now.measure()
     entries = report.breakdown(now.measure()).entries
     prove any entry in entries { entry.state(:after)?.point == now }
-    if entries.first_where(entry => entry.state(:after)?.point == now) is some(found) {
-      prove found.category is :excluded_covered | :included_untested
-    }
   }
 }
 
@@ -726,10 +719,6 @@ proof fn addition_is_in_report(
   claim any entry in report.untested_additions() { entry.point() == point }
 
   untested_additions_are_exact(change, before, after, point)
-  if compare(change, before, after) returns usual
-      and usual.untested_additions().first_where(entry => entry.point() == point) is some(found) {
-    prove report.untested_additions().has(found)
-  }
 }
 
 // Nor does one hide a loss in code that's outside the left-out files on both sides.
@@ -750,7 +739,10 @@ pub proof fn patterns_hide_no_other_loss(
 
   left_out = left_out_paths(change, before, after, patterns)
   if left_out.is_empty() {
+    // The report is the one with no patterns.
     unmatched_patterns_change_nothing(change, before, after, patterns)
+
+    // That one has every loss.
     every_loss_is_reported(change, before, after, was, now)
     return
   }
@@ -759,7 +751,6 @@ pub proof fn patterns_hide_no_other_loss(
   the_rest_is_compared_as_usual(change, before, after, patterns)
   other_coverage_is_kept(before, paths, was)
   other_coverage_is_kept(after, paths, now)
-  prove becomes(change_without(change, paths), was, now)
   every_loss_is_reported(
     change_without(change, paths),
     runs_without(before, paths),
