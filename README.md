@@ -106,7 +106,7 @@ Where several rows fit, the lowest applies.
 
 A person has to look at `excluded_covered` and `included_untested`. An inline function may have lost its last caller, or `#if 1` may have switched on untested code, and counts can't tell those from a harmless exclusion comment.
 
-A project with a million lines and half a million branches, run three times on each side, takes about 5 seconds and 1 GB, including the runs themselves.
+A project with a million lines and half a million branches, run three times on each side, takes about 5 seconds and 1 GB, including the runs themselves. If any file is left out, the runs are copied without it, which takes up to a third of a gigabyte more. Each pattern is tried on each path.
 
 ## What's proved
 These hold for lines and for branches. Most are stated in proved.stet, and src/diff_rules.stet defines what hunks and moves mean.
@@ -114,13 +114,19 @@ These hold for lines and for branches. Most are stated in proved.stet, and src/d
 **The input**
 - `Change.new` accepts a change exactly when it's consistent: its numbers are in range, no file is named twice on a side, each file's hunks line up without overlapping, and each move takes removed lines to added ones that no other move has.
 - `add_line` and `add_branch` refuse only a negative count or an impossible line. They record whether that line or branch ran, and leave the others alone.
-- `compare` fails exactly when a run reports on a file that the change has only on the other side.
+- `compare` fails exactly when a run reports on a file that the change has only on the other side, and that no pattern matches.
 - No number in the input can cause an overflow or an index out of range.
 
 **The readers**
 - No text makes `read_diff` or `add_lcov` panic or loop forever.
 - A refused report leaves the run as it was. An accepted one adds just its records' files and counts, with none dropped, by the same rule as `add_line` and `add_branch`. Each line's branches are numbered from 0 in the order listed in their record. What each single line of the text says is only tested.
 - When a file of a diff is read as edited or renamed, its hunks remove exactly its `-` lines and add exactly its `+` lines, whatever the context. Reading the numbers in an `@@` line is only tested.
+
+**The patterns**
+- `left_out` has exactly the paths that a pattern matches, among those that the change names or a run reports on, sorted and once each. No entry has such a path on either side, and no missing report names one.
+- Patterns that all match nothing change neither the report nor whether `compare` fails. Nor do the patterns' order and repeats.
+- The rest of the report is what `compare` gives with no patterns, once those paths are taken out of the change and the runs. That keeps the other files' counts, and where their lines go, unless that's into or out of a left-out path. The rules below are about what remains. That the remaining moved lines are still marked `is_moved` is only tested.
+- Patterns hide no untested addition in a file that they don't match, and untested code that came there from a left-out path is one too. They hide no loss whose old and new paths are both unmatched.
 
 **The mapping,** for lines 1 to 2^56
 - A Change has just the files that you named, and in both directions each line goes where your hunks, renames and moves put it. No two lines share a position.
@@ -139,10 +145,10 @@ These hold for lines and for branches. Most are stated in proved.stet, and src/d
 - In a `:clean` change, any untouched or moved code that every earlier run covered is still covered by at least one later run.
 
 ## What's only tested
-- **The summary.** Those of generated projects are read back, to check that their ranges name exactly the findings, that their rows add up to "in all", and that their totals, headline and missing reports are the report's. Fixed examples check the layout. Drawn file names check that none can forge a row, or put a control character in a summary or a refusal.
-- **The rest of a report:** the choice among the other categories, that nothing is listed twice, that lines and branches are kept apart, and the order of entries and of missing reports. Reports are compared with generated projects whose lines know their own history. Those include files that swap or reuse paths, empty runs, runs with none of a file's lines or branches, and reports missing on both sides.
+- **The summary.** Those of generated projects are read back, to check that their ranges name exactly the findings, that their rows add up to "in all", and that their totals, headline and missing reports are the report's. Fixed examples check the layout, and the "Left out" line. Drawn file names check that none can forge a row, or put a control character in a summary or a refusal.
+- **The rest of a report:** the choice among the other categories, that nothing is listed twice, that lines and branches are kept apart, and the order of entries and of missing reports. Reports are compared with generated projects whose lines know their own history. Those include files that swap or reuse paths, empty runs, runs with none of a file's lines or branches, reports missing on both sides, and paths that are left out.
 - **Which file, hunk or move a `BadChange` blames.** Generated diffs are damaged, and checked against a reader that goes line by line. Fixed examples check the wording of each refusal.
 - **The rest of the readers:** which text is refused, which line is blamed and why; a diff's files, with their kinds, paths and order; and that each stretch is one hunk, numbered as by `-U0`. Generated diffs and reports are read back, and damaged. test/git_files.stet reads the real git's diffs of copies, renames and binary files with awkward names.
 - **That diff_rules.stet reads a hunk as git means it.** test/git.stet has the real git compare 500 random edits, with context and without, and checks every line's position against the files' text. Three examples have counts that were recorded from gcov, but no test runs a coverage tool.
 
-That each entry has a side and a category is checked at run time. The proofs cover the calls that return, and say nothing of time or memory. test/large.stet runs a million lines, and test/large_text.stet times the readers on texts of millions of lines.
+That each entry has a side and a category is checked at run time. The proofs cover the calls that return, and say nothing of time or memory. test/large.stet runs a million lines, with patterns and without, and test/large_text.stet times the readers on texts of millions of lines.
