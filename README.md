@@ -111,6 +111,8 @@ A project with a million lines and half a million branches, run three times on e
 ## What's proved
 These hold for lines and for branches. Most are stated in proved.stet, and src/diff_rules.stet defines what hunks and moves mean.
 
+The proofs take your input at its word. "Untouched" means that the change doesn't say otherwise, and "the same branch" means the same number on the same line. If a diff omits an edit, the wrong lines are compared, which can give a false loss or a false `:clean`. Git omits the edits inside a submodule, and those that `--ignore-blank-lines` or `-I` skips.
+
 **The input**
 - `Change.new` accepts a change exactly when it's consistent: its numbers are in range, no file is named twice on a side, each file's hunks line up without overlapping, and each move takes removed lines to added ones that no other move has.
 - `add_line` and `add_branch` refuse only a negative count or an impossible line. They record whether that line or branch ran, and leave the others alone.
@@ -119,29 +121,35 @@ These hold for lines and for branches. Most are stated in proved.stet, and src/d
 
 **The readers**
 - No text makes `read_diff` or `add_lcov` panic or loop forever.
-- A refused report leaves the run as it was. An accepted one adds just its records' files and counts, with none dropped, by the same rule as `add_line` and `add_branch`. Each line's branches are numbered from 0 in the order listed in their record. What each single line of the text says is only tested.
-- When a file of a diff is read as edited or renamed, its hunks remove exactly its `-` lines and add exactly its `+` lines, whatever the context. Reading the numbers in an `@@` line is only tested.
+- A refused report leaves the run as it was. An accepted one adds just its records' files and counts, with none dropped, by the same rule as `add_line` and `add_branch`. Each line's branches are numbered from 0 in the order listed in their record.
+- When a file of a diff is read as edited or renamed, its hunks remove exactly its `-` lines and add exactly its `+` lines, whatever the context.
+
+It's only tested that good text is accepted, that paths and numbers are read correctly, and that `read_diff` returns every file of a diff.
 
 **The patterns**
-- `left_out` has exactly the paths that a pattern matches, among those that the change names or a run reports on, sorted and once each. No entry has such a path on either side, and no missing report names one.
+- `left_out` has exactly the paths that a pattern matches, among those that the change names or a run reports on, sorted and once each. No entry or missing report names such a path.
 - Patterns that all match nothing change neither the report nor whether `compare` fails. Nor do the patterns' order and repeats.
-- The rest of the report is what `compare` gives with no patterns, once those paths are taken out of the change and the runs. That keeps the other files' counts, and where their lines go, unless that's into or out of a left-out path. The rules below are about what remains. That the remaining moved lines are still marked `is_moved` is only tested.
-- Patterns hide no untested addition in a file that they don't match, and untested code that came there from a left-out path is one too. They hide no loss whose old and new paths are both unmatched.
+- The other files are compared as usual, with the same counts and positions. But code that's renamed or moved out of a left-out path counts as added, and code that goes into one counts as removed.
+- Patterns hide no untested addition in a file that isn't left out. They hide a loss only if its old or new path is left out.
+
+If you give patterns, the rules below on entries, findings and the verdict are about what remains.
 
 **The mapping,** for lines 1 to 2^56
 - A Change has just the files that you named, and in both directions each line goes where your hunks, renames and moves put it. No two lines share a position.
-- Each entry pairs a line with itself, or a branch with the one of the same number on that line. It `is_moved` exactly when a move takes it.
+- Each entry pairs a line with itself, or a branch with the one of the same number on that line. It `is_moved` exactly when a move takes it. If any path is left out, `is_moved` is only tested.
 
 **The findings**
 - The categories' effects add up exactly to the change in covered code, as counted in the runs themselves. Untouched or moved code is never put down as added or removed, and no other code as gained or lost.
 - Code is called a loss only if every earlier run covered it and no later run did. All such code is reported, at its new position, if no later run lacks its report and at least one still lists it.
 - The untested additions are exactly the code with no old position that a later run lists and none covered, where no later run lacks its report.
-- A line is always in an unknown category if a run lacks its file, or lists none of that file's lines while another on its side lists some. So is a branch, by the same rule. Code whose coverage varies is always in a flaky or an unknown one.
+- Code is always in an unknown category if its report is missing on a side where the code exists. So added code needs no earlier report, and removed code no later one. A line's report is missing if a run lacks its file, or lists none of that file's lines while another run on that side lists some.
+- Code whose coverage varies between the runs on one side is always in a flaky or an unknown category.
 - `missing_reports` has exactly the files whose whole report, lines or branches are missing on a side where they're known to be, with the runs that lack each. A file is known if the change names it or a run on either side reports on it. An untouched file that every run leaves out is only noticed if you name it.
 
 **The verdict**
 - It's `:needs_tests` exactly when the runs show such a loss or such an untested addition.
-- Otherwise it's `:clean` exactly when no report is missing, each side reports on something, and no untouched or moved code went from covered to unlisted, or from unlisted to untested. So a change can't pass if a side has no runs, or if any run is empty. Nor can a file that the earlier runs reported on drop out of the later ones and pass, even if it's untouched.
+- Otherwise it's `:clean` exactly when no report is missing, each side reports on something, and no untouched or moved code went from covered to unlisted, or from unlisted to untested.
+- So it's never `:clean` if a side has no runs, if any run is empty, or if a later run lacks a file that an earlier one reported on and that's still there.
 - In a `:clean` change, any untouched or moved code that every earlier run covered is still covered by at least one later run.
 
 ## What's only tested
