@@ -125,3 +125,22 @@ pub const binary_patch = """
   JcmZQ51ONbY0CE5T
 
   """
+
+pub const updated_submodule = """
+  diff --git a/lib b/lib
+  index 49c7828..d4195ea 160000
+  --- a/lib
+  +++ b/lib
+  @@ -1 +1 @@
+  -Subproject commit 49c782827fa826edbd49d5c9a504bee5b78e4321
+  +Subproject commit d4195ea85bc8f031d4508ea23cd13e9fd221fa77
+  """
+
+pub const dirty_submodule = """
+  diff --git a/lib b/lib
+  --- a/lib
+  +++ b/lib
+  @@ -1 +1 @@
+  -Subproject commit 49c782827fa826edbd49d5c9a504bee5b78e4321
+  +Subproject commit 49c782827fa826edbd49d5c9a504bee5b78e4321-dirty
+  """

@@ -1,0 +1,66 @@
+// A diff says that a submodule changed, but not what changed inside it.
+
+import coverage { Change, Position, Report, compare, read_diff }
+import ./helpers { rows_under, run_of }
+import ./samples { dirty_submodule, updated_submodule }
+
+fn update() -> Change {
+  Change.new(read_diff(each(updated_submodule, dirty_submodule)))
+}
+
+// `was` and `now` are the counts of lib/z.c.
+fn report_on(was: Str, now: Str, patterns: [Str] = []) -> Report {
+  before = [run_of([("t.c", "1"), ("lib/z.c", was)])]
+  compare(update(), before, [run_of([("t.c", "1"), ("lib/z.c", now)])], patterns)
+}
+
+test "a file in an updated submodule is deleted and added, so a line that never ran is no loss" {
+  report = report_on(" 1110", "1110")
+  expect report.indirect_losses().is_empty()
+  expect report.verdict() == :needs_tests
+  expect rows_under(report.summary(), "Untested additions") == ["lib/z.c:4"]
+  expect report.lines.count(:added_covered) == 3 and report.lines.count(:added_untested) == 1
+  expect report.lines.count(:removed_covered) == 3 and report.lines.count(:removed_untested) == 1
+  expect report.lines.count(:still_covered) == 1 and report.lines.entries.size == 9
+  expect report.missing_reports.map(missing => (missing.side, missing.path))
+    == [(:before, "lib"), (:after, "lib")]
+}
+
+test "a line in an updated submodule has no position on the other side" {
+  change = update()
+  expect change.new_position("lib/z.c", 4) is none and change.old_position("lib/z.c", 4) is none
+  beside = Position { path: "lib2/z.c", line: 4 }
+  expect change.new_position("lib2/z.c", 4) == beside
+  expect change.old_position("lib2/z.c", 4) == beside
+}
+
+test "leaving out a submodule's own path doesn't hide untested code in it" {
+  report = report_on("1110", "1110", ["lib"])
+  expect report.verdict() == :needs_tests
+  expect rows_under(report.summary(), "Untested additions") == ["lib/z.c:4"]
+  expect report.missing_reports.is_empty() and report.left_out == ["lib"]
+}
+
+test "an updated submodule is clean if all its code ran" {
+  report = report_on("1110", "1111", ["lib"])
+  expect report.verdict() == :clean and report.lines.net_change() == 1
+}
+
+test "it takes two patterns to leave out a submodule" {
+  report = report_on("1110", each("1110", "1111"), ["lib", "lib/"])
+  expect report.verdict() == :clean and report.left_out == ["lib", "lib/z.c"]
+}
+
+test "a file in an updated submodule needs a report on both sides" {
+  before = [run_of([("t.c", "1"), ("lib/z.c", "1110")])]
+  report = compare(update(), before, [run_of([("t.c", "1")])], ["lib"])
+  expect report.verdict() == :inconclusive and report.indirect_losses().is_empty()
+  expect report.missing_reports.map(missing => (missing.side, missing.path))
+    == [(:after, "lib/z.c")]
+}
+
+test "a plain file can give way to a folder" {
+  change = Change.new([:deleted("lib"), :added("lib/z.c")])
+  after = [run_of([("t.c", "1"), ("lib/z.c", "1")])]
+  expect compare(change, [run_of([("t.c", "1")])], after, ["lib"]).verdict() == :clean
+}
