@@ -5,7 +5,7 @@ import ./coverage {
 }
 import ./src/change as changes { change_without }
 import ./src/diff_rules {
-  Place, destination, is_consistent, is_in_move, is_line, is_named, opposite, place_of,
+  Place, destination, is_consistent, is_in_move, is_line, is_named, is_replaced, opposite, place_of,
 }
 import ./src/missing { ReportPart, is_missing }
 import ./src/pairing { carried, carried_back, covered_count }
@@ -765,4 +765,43 @@ proof fn other_coverage_is_kept(runs: [Run], paths: Set<Text>, point: Point) {
 
   claim if always_ran(point, runs) { always_ran(point, runs_without(runs, paths)) }
   claim if never_ran(point, runs) { never_ran(point, runs_without(runs, paths)) }
+}
+
+// Whatever the patterns, nothing in an updated submodule is compared with the code that has its
+// number on the other side. So it can't be a loss, or pass as "still untested".
+pub proof fn replaced_code_is_never_untouched(
+  files: [FileChange],
+  moves: [Move],
+  before: [Run],
+  after: [Run],
+  patterns: [Str],
+  side: Side,
+  measure: Measure,
+) {
+  claim if Change.new(files, moves) returns change
+      and compare(change, before, after, patterns) returns report {
+    every entry in report.breakdown(measure).entries {
+      if entry.state(side) is some(here) and is_replaced(files, here.point.path) {
+        entry.state(opposite(side)) is none
+      }
+    }
+  }
+}
+
+// Untested code there can only be hidden by a pattern that matches its own file.
+pub proof fn untested_replaced_code_is_reported(
+  files: [FileChange],
+  moves: [Move],
+  before: [Run],
+  after: [Run],
+  patterns: [Str],
+  point: Point,
+) {
+  require is_replaced(files, point.path), never_ran(point, after)
+  require not is_matched(point.path, patterns)
+
+  claim if Change.new(files, moves) returns change
+      and compare(change, before, after, patterns) returns report {
+    any entry in report.untested_additions() { entry.point() == point }
+  }
 }

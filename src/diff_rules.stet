@@ -85,6 +85,16 @@ pub spec fn is_named(files: [FileChange], side: Side, path: Str) -> Bool {
   any file in files { path_of(file, side) == path }
 }
 
+pub spec fn is_inside(path: [u8], folder: [u8]) -> Bool { path.starts_with(folder + ['/']) }
+
+// The change doesn't name the file, but names a path around it on both sides. That's all that git
+// says of the files in an updated submodule.
+pub spec fn is_replaced(files: [FileChange], path: Str) -> Bool {
+  not is_named(files, :before, path) and not is_named(files, :after, path) and any folder: Text {
+    is_named(files, :before, folder) and is_named(files, :after, folder) and is_inside(path, folder)
+  }
+}
+
 pub spec fn have_distinct_paths(files: [FileChange], side: Side) -> Bool {
   every j, later in files {
     every i in 0..j {
@@ -165,6 +175,7 @@ pub spec fn destination(
     return Place { path: target.path, line: target.line + line - head_of(move, side).line }
   }
 
+  if is_replaced(files, path) { return none }
   if not is_named(files, :before, path) and not is_named(files, :after, path) {
     return Place { path, line }
   }

@@ -2,7 +2,7 @@
 // the history that each line really has.
 
 import coverage { Category, Measure, MissingReport, Point, ReportPart, Side }
-import ./worlds { Blank, Count, Fate, File, Gap, Plan, World, all_files, branches }
+import ./worlds { Blank, Count, Fate, File, Gap, Plan, World, all_files, branches, nested_path }
 
 fn all_ran(counts: [Count]) -> Bool { counts.size > 0 and counts.all(count => count is :positive) }
 fn is_code(counts: [Count]) -> Bool { counts.any(count => count is not :unlisted) }
@@ -64,10 +64,9 @@ fn World.point(self, at: Int?, side: Side, part: Int) -> Point? {
   Point { path: position.path, line: position.line, branch: branches[part] }
 }
 
-// Nothing tells the package of an untouched file that no run reports on.
+// Nothing tells the package of an unnamed file that no run reports on.
 fn World.is_heard_of(self, file: File) -> Bool {
-  @plan.fates[file] is not :untouched
-    or Side.all.any(side => @runs_without(side, file).size < @run_count(side))
+  @is_named(file) or Side.all.any(side => @runs_without(side, file).size < @run_count(side))
 }
 
 fn World.missing_reports(self) -> List<MissingReport> {
@@ -137,23 +136,40 @@ test "it agrees when one of three runs has no lines of a file, and one has no br
 }
 
 // Chooses among all the paths that a project can have, and returns them sorted.
-fn chosen_paths(choices: [Bool; 8]) -> List<Text> {
-  paths = all_files.map(file => "new_{file}.c") + all_files.map(file => "old_{file}.c")
+fn chosen_paths(choices: [Bool; 12]) -> List<Text> {
+  paths = all_files.flat_map(file => ["new_{file}.c", "old_{file}.c", nested_path(file)]).sorted()
   List.filled_by(paths.size, at => at).filter(at => choices[at]).map(at => paths[at])
 }
 
-test "it agrees when some paths are left out" (plan: Plan, choices: [Bool; 8]) {
+test "it agrees when some paths are left out" (plan: Plan, choices: [Bool; 12]) {
   for fates in [plan.fates] + reused_paths {
+    expect_agreement(Plan { ..plan, fates }.world(), chosen_paths(choices))
+  }
+}
+
+// The first file is inside the second's old path, which these name on both sides or on just one.
+const nestings: List<[Fate; 4]> = [
+  [:nested, :edited, :nested, :untouched],
+  [:nested, :deleted, :added(true), :edited],
+  [:nested, :renamed(true), :renamed(true), :edited],
+  [:nested, :deleted, :nested, :renamed(false)],
+]
+
+test "it agrees when a file is inside a path that the change names" (
+  plan: Plan,
+  choices: [Bool; 12],
+) {
+  for fates in nestings {
     expect_agreement(Plan { ..plan, fates }.world(), chosen_paths(choices))
   }
 }
 
 test "the order of patterns, repeats and those that match nothing make no difference" (
   plan: Plan,
-  choices: [Bool; 8],
+  choices: [Bool; 12],
 ) {
   world = plan.world()
-  unmatched: List<Text> = ["", "old_", "old_0.c/", "*.C", "old_*"]
+  unmatched: List<Text> = ["", "old_", "new_0.c/", "*.C", "old_*"]
   expect world.report(unmatched) == world.report()
 
   patterns = chosen_paths(choices) + ["*3.c"]

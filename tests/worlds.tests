@@ -4,10 +4,13 @@
 import coverage { Change, FileChange, Hunk, Measure, Move, Position, Report, Run, Side, compare }
 
 // What the change does to a file. One that `reuses` a path takes one that another file gave up.
-pub type Fate = untouched | edited | deleted | added(reuses: Bool) | renamed(reuses: Bool)
+// A `nested` one isn't named, and its path is inside another that the change may name.
+pub type Fate = untouched | nested | edited | deleted | added(reuses: Bool) | renamed(reuses: Bool)
 pub type File = Int where 0 <= it < 4
 
 pub const all_files: List<File> = [0, 1, 2, 3]
+
+pub fn nested_path(file: Int) -> Text { "old_{(file + 1) % 4}.c/src/{file}.c" }
 
 // What the runs on one side say of a line or a branch: all the same, or each for itself.
 pub type Count = unlisted | zero | positive
@@ -65,6 +68,7 @@ pub fn Plan.world(self) -> World {
 
     paths.push(match fate {
       :untouched | :edited => (old_path, old_path)
+      :nested => (nested_path(file), nested_path(file))
       :deleted => (old_path, none)
       :added(_) => (none, new_path)
       :renamed(_) => (old_path, new_path)
@@ -84,9 +88,18 @@ pub fn World.path(self, file: File, side: Side) -> Text? {
   if side is :before { @paths[file].0 } else { @paths[file].1 }
 }
 
+pub fn World.is_named(self, file: File) -> Bool { @plan.fates[file] is not :untouched | :nested }
+
+fn World.is_replaced(self, file: File) -> Bool {
+  outer = nested_path(file).cut('/').0
+  Side.all.all(side => all_files.any(other => @is_named(other) and @path(other, side) == outer))
+}
+
 fn World.is_on(self, row: Row, side: Side) -> Bool {
   match @plan.fates[row.file] {
     :untouched => true
+    :nested =>
+      not @is_replaced(row.file) or (row.edit_kind is :removed | :moved_out) == (side is :before)
     :added(_) => side is :after
     :deleted => side is :before
     :edited | :renamed(_) => match row.edit_kind {
@@ -150,12 +163,17 @@ pub fn World.position(self, at: Int, side: Side) -> Position {
   }
 }
 
+// A move can only be declared in a file that the change names.
+fn World.is_declared(self, row: Row, move: Edit) -> Bool {
+  row.edit_kind == move and @is_named(row.file)
+}
+
 // Returns the row that each line has before the change, and the one that it has after.
 pub fn World.histories(self) -> List<(Int?, Int?)> {
   all = List.filled_by(@rows.size, at => at)
   var gone = all.filter(at => not @is_on(@rows[at], :after))
   var fresh = all.filter(at => not @is_on(@rows[at], :before))
-  var targets = fresh.filter(at => @rows[at].edit_kind is :moved_in)
+  var targets = fresh.filter(at => @is_declared(@rows[at], :moved_in))
   if not @plan.reverses_moves { targets.reverse() }
 
   var histories = List<(Int?, Int?)>()
@@ -164,7 +182,7 @@ pub fn World.histories(self) -> List<(Int?, Int?)> {
   }
 
   for at in gone {
-    target = if @rows[at].edit_kind is :moved_out { targets.pop() } else { none }
+    target = if @is_declared(@rows[at], :moved_out) { targets.pop() } else { none }
     fresh.retain(other => other != target)
     histories.push((at, target))
   }
@@ -216,7 +234,7 @@ pub fn World.moves(self) -> List<Move> {
 pub fn World.files(self) -> List<FileChange> {
   var files = List<FileChange>()
   for file in all_files {
-    if @plan.fates[file] is :untouched { continue }
+    if not @is_named(file) { continue }
     files.push(match @paths[file] {
       (some(was), some(now)) if was == now => :edited(now, @hunks(file))
       (some(was), some(now)) => :renamed(was, now, @hunks(file))
