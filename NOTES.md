@@ -20,6 +20,7 @@ Rules 1 to 7 are about the files that aren't left out.
 12. No text crashes either reader, and their time grows in step with its size.
 13. A path that a pattern matches gives no entry, finding or missing report, and is in no total. The report lists it if the change names it or a run reports on it.
 14. Patterns that match nothing change no answer, and nor do the patterns' order and repeats.
+15. Nothing in an updated submodule is taken as untouched, whatever the patterns.
 
 ## Other rules
 - A rewritten line is one removal and one addition, even if most of its text is the same.
@@ -34,6 +35,7 @@ Rules 1 to 7 are about the files that aren't left out.
 - Flaky code, `included_covered` and `excluded_untested` never change the verdict.
 - Hunks may come in any order. They're refused if they overlap, or if the untouched lines between them differ in number on the two sides.
 - A move is refused unless it takes removed lines to added ones, and no line may be in two moves. A copy is an addition.
+- A move's files have to be named, even inside an updated submodule.
 - A report on a file that can't be there, such as a deleted file after the change, is refused.
 - A report on a left-out file is never refused as stale. `Change.new` and the readers don't see the patterns, so they refuse bad input even in such a file.
 - A side whose reports are all on left-out files measured nothing, so the pattern `*` makes any change `:inconclusive`.

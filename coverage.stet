@@ -70,7 +70,7 @@ pub fn read_diff(text: [u8]) -> List<FileChange> fails BadDiff {
 //
 // A path that matches a pattern in `leave_out` is treated as though the change hadn't named it and
 // no run had reported on it. A pattern is an ending such as `*.md`, a folder such as `test/`, or
-// else a whole path.
+// else a whole path. Leaving out the submodule lib takes both `lib` and `lib/`.
 pub fn compare(change: Change, before: [Run], after: [Run], leave_out: [Str] = []) -> Report
     fails StaleReport {
   claim if succeeds and leave_out.is_empty() { is_true_report(result, change, before, after) }

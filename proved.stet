@@ -86,8 +86,8 @@ spec fn is_at(point: Point?, place: Place?, branch: Int?) -> Bool {
   point is some(at) and at.path == there.path and at.line == there.line and at.branch == branch
 }
 
-// An author is never asked to test an "addition" in a file that they didn't touch.
-pub proof fn additions_are_in_named_files(
+// An author is never asked to test an "addition" in a file or a submodule that they didn't touch.
+pub proof fn additions_are_in_touched_files(
   files: [FileChange],
   moves: [Move],
   before: [Run],
@@ -95,20 +95,22 @@ pub proof fn additions_are_in_named_files(
 ) {
   claim if Change.new(files, moves) returns change
       and compare(change, before, after) returns report {
-    every entry in report.untested_additions() { is_named(files, :after, entry.point().path) }
+    every entry in report.untested_additions() { is_touched(files, entry.point().path) }
   }
 
   if Change.new(files, moves) returns change and compare(change, before, after) returns report {
-    prove every entry in report.untested_additions() {
-      is_named(files, :after, entry.point().path)
-    } by {
+    prove every entry in report.untested_additions() { is_touched(files, entry.point().path) } by {
       point = entry.point()
       untested_additions_are_exact(change, before, after, point)
       prove change.old_position(point.path, point.line) is none and never_ran(point, after)
-      prove point.line >= 1
-      prove change.paths(:after).has(point.path)
+      prove is_line(point.line)
+      positions_follow_the_diff(files, moves, point.path, point.line)
     }
   }
+}
+
+spec fn is_touched(files: [FileChange], path: Str) -> Bool {
+  is_named(files, :after, path) or is_replaced(files, path)
 }
 
 // An untested line in a hunk's `+` range can't get past the verdict, unless a move put it there.
@@ -786,6 +788,81 @@ pub proof fn replaced_code_is_never_untouched(
       }
     }
   }
+
+  if Change.new(files, moves) returns change {
+    prove every path: Text {
+      if is_replaced(files, path) { leads_nowhere(change, path) }
+    }
+
+    left_out = left_out_paths(change, before, after, patterns)
+    if left_out.is_empty() {
+      unmatched_patterns_change_nothing(change, before, after, patterns)
+      dead_ends_have_one_side(change, before, after, side, measure)
+      return
+    }
+
+    paths = Set.of(left_out)
+    rest = change_without(change, paths)
+    prove every path: Text {
+      if is_replaced(files, path) and not is_matched(path, patterns) { leads_nowhere(rest, path) }
+    }
+
+    a_left_out_file_gives_nothing(change, before, after, patterns, side, measure)
+    the_rest_is_compared_as_usual(change, before, after, patterns)
+    earlier = runs_without(before, paths)
+    later = runs_without(after, paths)
+    dead_ends_have_one_side(rest, earlier, later, side, measure)
+    if compare(change, before, after, patterns) returns report {
+      prove compare(rest, earlier, later) succeeds
+      if compare(rest, earlier, later) returns usual {
+        prove identical(usual.lines, report.lines) and identical(usual.branches, report.branches)
+        prove every entry in report.breakdown(measure).entries {
+          if entry.state(side) is some(here) and is_replaced(files, here.point.path) {
+            leads_nowhere(rest, here.point.path)
+          }
+        }
+      }
+    }
+  }
+}
+
+spec fn leads_nowhere(change: Change, path: Text) -> Bool {
+  not change.paths(:before).has(path) and not change.paths(:after).has(path) and every line: Int {
+    if is_line(line) {
+      change.new_position(path, line) is none and change.old_position(path, line) is none
+    }
+  }
+}
+
+proof fn dead_ends_have_one_side(
+  change: Change,
+  before: [Run],
+  after: [Run],
+  side: Side,
+  measure: Measure,
+) {
+  claim if compare(change, before, after) returns report {
+    every entry in report.breakdown(measure).entries {
+      if entry.state(side) is some(here) and leads_nowhere(change, here.point.path) {
+        entry.state(opposite(side)) is none
+      }
+    }
+  }
+
+  if compare(change, before, after) returns report {
+    prove every entry in report.breakdown(measure).entries {
+      if entry.state(side) is some(here) and leads_nowhere(change, here.point.path) {
+        entry.state(opposite(side)) is none
+      }
+    } by {
+      prove entry.is_from(before, after)
+      if entry.state(side) is some(here) and entry.state(side.other()) is some(there) {
+        prove carried(here.point, side, change) == there.point
+        prove here.point == there.point or change.paths(side).has(here.point.path)
+        prove is_line(here.point.line) or is_line(there.point.line)
+      }
+    }
+  }
 }
 
 // Untested code there can only be hidden by a pattern that matches its own file.
@@ -803,5 +880,13 @@ pub proof fn untested_replaced_code_is_reported(
   claim if Change.new(files, moves) returns change
       and compare(change, before, after, patterns) returns report {
     any entry in report.untested_additions() { entry.point() == point }
+  }
+
+  prove is_line(point.line)
+
+  positions_follow_the_diff(files, moves, point.path, point.line)
+  if Change.new(files, moves) returns change {
+    prove change.old_position(point.path, point.line) is none
+    patterns_hide_no_other_addition(change, before, after, patterns, point)
   }
 }

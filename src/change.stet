@@ -5,9 +5,10 @@ part proofs/change
 import ./blocks { Block, BlockIndex, Position, are_disjoint, overlap }
 import ./diff_rules {
   destination, fit_together, has_a_range, have_distinct_paths, head_of, hunks_of, is_changed,
-  is_consistent, is_in_move, is_line, is_named, is_rewritten, is_unambiguous, opposite, path_of,
-  place_of, share_no_line, takes_changed_lines,
+  is_consistent, is_in_move, is_line, is_named, is_replaced, is_rewritten, is_unambiguous, opposite,
+  path_of, place_of, share_no_line, takes_changed_lines,
 }
+import ./folders { Folders }
 import ./hunks { Hunk, is_untouched, reaches, spans, top_of, untouched_blocks }
 import ./paths { printable }
 import ./runs { LineNumber }
@@ -19,7 +20,8 @@ pub table Side.other(self) -> Side {
   :after  => :before
 }
 
-// What a change did to one file. A file that it doesn't name is untouched.
+// What a change did to one file. A file that it doesn't name is untouched, unless it's inside a
+// path that's named on both sides.
 pub type FileChange =
   | added(Text)
   | deleted(Text)
@@ -63,7 +65,13 @@ pub BadChange is Shown {
 type SideMap { paths: Set<Text>, index: BlockIndex }
 
 // An edit to a set of files, which has been checked for contradictions.
-pub type Change { before: SideMap, after: SideMap }
+pub type Change {
+  before: SideMap,
+  after: SideMap,
+  // The paths that were named on both sides. Any of them may be a submodule or a link to a folder,
+  // so a file inside one counts as deleted and then added, unless it's named itself.
+  replaced: Folders,
+}
   claim leads_to(@before, @after) and leads_to(@after, @before)
 
 pub fn Change.new(files: [FileChange], moves: [Move] = []) -> Change fails BadChange {
@@ -90,7 +98,8 @@ fn Change.of_blocks(files: [FileChange], blocks: [Block]) -> Change fails BadCha
 
   before = SideMap.new(:before, files, blocks)
   after = SideMap.new(:after, files, blocks.map(block => block.flipped()))
-  Change { before, after }
+  replaced = Folders.new(before.paths.intersection(after.paths))
+  Change { before, after, replaced }
 }
 
 fn kept_blocks(files: [FileChange]) -> List<Block> fails BadChange {
@@ -179,11 +188,15 @@ fn paths_on(side: Side, files: [FileChange]) -> Set<Text> fails BadChange {
 }
 
 // Returns the change as though it hadn't named some paths. A line that it renamed or moved out of
-// one is then added, and a line that went into one is removed.
+// one is then added, and a line that went into one is removed. The files inside one stay replaced.
 pub fn change_without(change: Change, paths: Set<Text>) -> Change {
   claim result.is_rest_of(change, paths)
 
-  Change { before: change.before.without(paths), after: change.after.without(paths) }
+  Change {
+    before: change.before.without(paths),
+    after: change.after.without(paths),
+    replaced: change.replaced,
+  }
 }
 
 fn SideMap.without(self, paths: Set<Text>) -> SideMap {
@@ -203,7 +216,10 @@ pub fn Change.old_position(self, path: Str, line: Int) -> Position? {
 // Returns where a line on one side of the change is on the other.
 internal fn Change.counterpart(self, side: Side, path: Str, line: Int) -> Position? {
   if line < 1 { return none }
-  if not @names(path) { return Position { path, line } }
+  if not @names(path) {
+    return if @replaced.enclose(path) { none } else { Position { path, line } }
+  }
+
   block = try @map(side).index.find(path, line)
   Position { path: block.target.path, line: block.target.line + (line - block.start.line) }
 }

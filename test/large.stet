@@ -1,6 +1,6 @@
 // Compares three runs on each side of a change to a project with a million lines of code and half a
 // million branches. The change has 20,000 hunks and 10,000 moves. Then it compares them again, with
-// 1,000 patterns that leave out one end of every move.
+// 1,000 patterns that leave out one end of every move, and once more as an updated submodule.
 
 import coverage { Change, FileChange, Hunk, Move, Position, Report, Run, Side }
 
@@ -77,5 +77,9 @@ fn main() -> u8 {
 
   patterns = List.filled_by(file_count / 2, number => "src/components/module_{2 * number}/")
   half = [510_000, -15_000, 5_000, 0, 5_000, 15_000, 25_000, 1_000]
-  if has_numbers(coverage.compare(change, before, after, patterns), half) { 0 } else { 1 }
+  if not has_numbers(coverage.compare(change, before, after, patterns), half) { return 1 }
+
+  update = Change.new([:edited("src/components", [])])
+  replaced = [2_000_000, -30_000, 0, 0, 40_000, 0, 50_000, 0]
+  if has_numbers(coverage.compare(update, before, after), replaced) { 0 } else { 1 }
 }

@@ -1,7 +1,7 @@
 // Reads diffs and reports of millions of lines, in the shapes that could take quadratic time. Each
 // takes under a second, and would take many minutes if it did.
 
-import coverage { BadDiff, BadReport, FileChange, Point, Run, read_diff }
+import coverage { BadChange, BadDiff, BadReport, Change, FileChange, Point, Run, read_diff }
 
 const count = 1_000_000
 
@@ -34,6 +34,13 @@ fn reads_a_rename_of_long_paths() -> Bool {
   read_diff(text) == [FileChange.renamed(plain, "é".repeat(count), [])]
 }
 
+fn follows_lines_in_deep_folders() -> Bool {
+  deep = "x/".repeat(count)
+  change = Change.new(read_diff(headers_of("{deep}lib") + "@@ -1 +1 @@\n-a\n+b\n"))
+  change.new_position("{deep}lib/z.c", 1) is none
+    and change.new_position("{deep}bin/z.c", 1) is not none
+}
+
 fn reads_one_long_record_and_many_short_ones() -> Bool {
   path = "x".repeat(count)
   counts = repeated(n => "DA:{n << 32},1\nBRDA:1,0,0,{n}\n")
@@ -54,7 +61,7 @@ fn adds_many_reports_to_one_run() -> Bool {
   [1, count].all(line => run.ran(Point { path: "a.c", line }) == true)
 }
 
-fn passes(name: LogLine, check: fn() -> Bool fails BadDiff | BadReport) -> Bool {
+fn passes(name: LogLine, check: fn() -> Bool fails BadChange | BadDiff | BadReport) -> Bool {
   start = Clock.monotonic()
   is_right = check()
   time = Clock.monotonic() - start
@@ -68,6 +75,7 @@ fn main() -> u8 {
     passes("many hunks", reads_many_hunks_under_a_long_path),
     passes("one long hunk", reads_one_long_hunk),
     passes("long paths", reads_a_rename_of_long_paths),
+    passes("deep folders", follows_lines_in_deep_folders),
     passes("long and short records", reads_one_long_record_and_many_short_ones),
     passes("many reports", adds_many_reports_to_one_run),
   ]

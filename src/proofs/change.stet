@@ -63,12 +63,15 @@ spec fn seen_from(block: Block, side: Side) -> Block {
 }
 
 spec fn Change.is_made_of(self, files: [FileChange], blocks: [Block]) -> Bool {
-  every side: Side {
-    have_distinct_paths(files, side)
-      and (every path: Text { @map(side).paths.has(path) == is_named(files, side, path) })
-      and (every block in blocks { @map(side).index.blocks.has(seen_from(block, side)) })
-      and every block in @map(side).index.blocks { blocks.has(seen_from(block, side)) }
-  }
+  (every path: Text {
+    @replaced.paths.has(path) == (is_named(files, :before, path) and is_named(files, :after, path))
+  })
+    and every side: Side {
+      have_distinct_paths(files, side)
+        and (every path: Text { @map(side).paths.has(path) == is_named(files, side, path) })
+        and (every block in blocks { @map(side).index.blocks.has(seen_from(block, side)) })
+        and every block in @map(side).index.blocks { blocks.has(seen_from(block, side)) }
+    }
 }
 
 proof fn line_maps_as_described(
