@@ -144,3 +144,15 @@ pub const dirty_submodule = """
   -Subproject commit 49c782827fa826edbd49d5c9a504bee5b78e4321
   +Subproject commit 49c782827fa826edbd49d5c9a504bee5b78e4321-dirty
   """
+
+pub const retargeted_link = """
+  diff --git a/z.c b/z.c
+  index 83153a2..3b6b673 120000
+  --- a/z.c
+  +++ b/z.c
+  @@ -1 +1 @@
+  -v1.c
+  \\ No newline at end of file
+  +v2.c
+  \\ No newline at end of file
+  """

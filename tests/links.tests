@@ -1,0 +1,38 @@
+// A symbolic link's hunk is about its target's name, while its counts are of the code behind it.
+
+import coverage { BadDiff, Change, Report, compare, read_diff }
+import ./helpers { rows_under, run_of }
+import ./samples { retargeted_link }
+
+fn report_on(diff: Str, path: Str, was: Str, patterns: [Str] = []) -> Report {
+  before = [run_of([("t.c", "1"), (path, was)])]
+  compare(Change.new(read_diff(diff)), before, [run_of([("t.c", "1"), (path, "1110")])], patterns)
+}
+
+test "a link that's pointed at another file is deleted and added" {
+  report = report_on(retargeted_link, "z.c", each("1110", " 1110"))
+  expect report.verdict() == :needs_tests
+  expect rows_under(report.summary(), "Untested additions") == ["z.c:4"]
+  expect report.indirect_losses().is_empty() and report.missing_reports.is_empty()
+  expect read_diff(retargeted_link) == [:deleted("z.c"), :added("z.c")]
+}
+
+test "so are the files behind a link that's pointed at another folder" {
+  diff = retargeted_link.replace("z.c", "cur").replace(".c", "")
+  report = report_on(diff, "cur/x/z.c", " 1110", ["cur"])
+  expect rows_under(report.summary(), "Untested additions") == ["cur/x/z.c:4"]
+  expect report.indirect_losses().is_empty()
+}
+
+test "a link with a new target keeps no lines when it's renamed or copied" {
+  renamed = retargeted_link
+    .replace("b/z.c", "b/y.c")
+    .replace("index", "rename from z.c\nrename to y.c\nindex")
+  diff = each(renamed[..], renamed.cut_text("\n---").0)
+  expect read_diff(diff) == [:deleted("z.c"), :added("y.c")]
+  expect read_diff(diff.replace("rename", "copy")) == [:added("y.c")]
+}
+
+test "a link's hunk is checked like any other" {
+  expect read_diff("{retargeted_link}\n+v3.c") fails BadDiff { line: 10, reason: :too_many_lines }
+}
