@@ -20,7 +20,7 @@ Rules 1 to 7 are about the files that aren't left out.
 12. No text crashes either reader, and their time grows in step with its size.
 13. A path that a pattern matches gives no entry, finding or missing report, and is in no total. The report lists it if the change names it or a run reports on it.
 14. Patterns that match nothing change no answer, and nor do the patterns' order and repeats.
-15. Nothing in an updated submodule is taken as untouched, whatever the patterns.
+15. Nothing in an updated submodule, or behind a link that's pointed elsewhere, is taken as untouched, whatever the patterns.
 
 ## Other rules
 - A rewritten line is one removal and one addition, even if most of its text is the same.
@@ -47,7 +47,8 @@ Rules 1 to 7 are about the files that aren't left out.
 - A file's headers have to be in git's order, but its `index` and `similarity index` lines may be left out. A path with a control character, `"` or `\` has to be quoted, as git does.
 - In a diff's text, a hunk is refused if it changes nothing, is out of order, or isn't where the earlier ones put it. Hunks may share context, as `--function-context` prints them. A file that's there twice is left for `Change.new` to refuse.
 - An empty line in a hunk is context, as `diff.suppressBlankEmpty` prints it. `--binary` patches are read as binary files.
-- A binary file that's renamed and changed is deleted under its old path and added under its new one.
+- A link is known only by the mode 120000 on its `index` line. Without that line, it's read as a plain file.
+- A binary file or a link that's renamed and changed is deleted under its old path and added under its new one.
 - A rename or a change of mode needs no hunks even if its headers say that the contents changed, since `git diff -w` prints that.
 - In a report, only the paths have to be UTF-8. A path is empty if nothing is left once the root and one `./` are off. An empty root is no root, and only `/` separates folders.
 - In a report, a line of only whitespace is blank, a number is only digits, and a branch's block and name may be anything, even empty.

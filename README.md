@@ -58,9 +58,9 @@ demo/main.stet gives its hunks and counts by hand, with branches and a function 
 
 ## What you give it
 **The change** is `Change.new(files, moves)`. A file that it doesn't name is untouched, unless it's inside a path that the change names on both sides.
-- `coverage.read_diff(text)` makes the files from what `git diff` prints, as text or bytes, in the diff's order. It can have any amount of context. A copy is an added file, a changed binary file is deleted and then added, and a file whose mode alone changed is skipped. It refuses a merge's combined diff, color, and prefixes other than `a/` and `b/`. It also refuses `git diff --no-index old new`, which gives a file two paths with no rename. To override a user's settings, give git `--no-color --no-ext-diff --no-textconv --submodule=short --src-prefix=a/ --dst-prefix=b/`.
+- `coverage.read_diff(text)` makes the files from what `git diff` prints, as text or bytes, in the diff's order. It can have any amount of context. A copy is an added file, a changed binary file or a symbolic link with a new target is deleted and then added, and a file whose mode alone changed is skipped. It refuses a merge's combined diff, color, and prefixes other than `a/` and `b/`. It also refuses `git diff --no-index old new`, which gives a file two paths with no rename. To override a user's settings, give git `--no-color --no-ext-diff --no-textconv --submodule=short --src-prefix=a/ --dst-prefix=b/`.
 - Each file is `:added(path)`, `:deleted(path)`, `:edited(path, hunks)` or `:renamed(old_path, new_path, hunks)`. Give `compare` patterns for files that your coverage tool never reports on, such as documents, or their reports will count as missing. To insist on a report for an untouched file, name it as `:edited(path, [])`.
-- Git names an updated submodule, such as `lib`, and none of its files. So where the change names `lib` on both sides, each unnamed file whose path begins with `lib/` counts as deleted and then added. All its untested code is then an untested addition, and its reports are expected on both sides once any run reports on it.
+- Git names an updated submodule, such as `lib`, and none of its files. So where the change names `lib` on both sides, each unnamed file whose path begins with `lib/` counts as deleted and then added. All its untested code is then an untested addition, and its reports are expected on both sides once any run reports on it. The same goes for a link that's pointed at another folder.
 - A `Hunk` is the four numbers of a header from `git diff -U0`, where a count that git leaves out is 1. Every line in a hunk counts as rewritten, so don't copy the headers of a diff that has context lines.
 - A `Move { from, to, count }` says that some removed lines are the same code as some added ones, in any file. They're then compared like untouched lines.
 - `change.new_position(path, line)` and `change.old_position(path, line)` map a line to the other side.
@@ -113,7 +113,7 @@ A project with a million lines and half a million branches, run three times on e
 ## What's proved
 These hold for lines and for branches. Most are stated in proved.stet, and src/diff_rules.stet defines what hunks and moves mean.
 
-The proofs take your input at its word. "Untouched" means that the change doesn't say otherwise, and "the same branch" means the same number on the same line. If a diff omits an edit, the wrong lines are compared, which can give a false loss or a false `:clean`. Git omits the edits that `--ignore-blank-lines` or `-I` skips.
+The proofs take your input at its word. "Untouched" means that the change doesn't say otherwise, and "the same branch" means the same number on the same line. If a diff omits an edit, the wrong lines are compared, which can give a false loss or a false `:clean`. Git omits the edits that `--ignore-blank-lines` or `-I` skips. It also names only the target when the code behind a link is edited, and prints a plain rename when a link is moved to where its target means another file.
 
 **The input**
 - `Change.new` accepts a change exactly when it's consistent: its numbers are in range, no file is named twice on a side, each file's hunks line up without overlapping, and each move takes removed lines to added ones that no other move has.
@@ -159,7 +159,7 @@ If you give patterns, the rules below on entries, findings and the verdict are a
 - **The summary.** Those of generated projects are read back, to check that their ranges name exactly the findings, that their rows add up to "in all", and that their totals, headline and missing reports are the report's. Fixed examples check the layout, and the "Left out" line. Drawn file names check that none can forge a row, or put a control character in a summary or a refusal.
 - **The rest of a report:** the choice among the other categories, that nothing is listed twice, that lines and branches are kept apart, and the order of entries and of missing reports. Reports are compared with generated projects whose lines know their own history. Those include files that swap or reuse paths, files inside a changed path, empty runs, runs with none of a file's lines or branches, reports missing on both sides, and paths that are left out.
 - **Which file, hunk or move a `BadChange` blames.** Generated diffs are damaged, and checked against a reader that goes line by line. Fixed examples check the wording of each refusal.
-- **The rest of the readers:** which text is refused, which line is blamed and why; a diff's files, with their kinds, paths and order; and that each stretch is one hunk, numbered as by `-U0`. Generated diffs and reports are read back, and damaged. test/git_files.stet reads the real git's diffs of copies, renames and binary files with awkward names.
+- **The rest of the readers:** which text is refused, which line is blamed and why; a diff's files, with their kinds, paths and order; and that each stretch is one hunk, numbered as by `-U0`. Generated diffs and reports are read back, and damaged. test/git_files.stet reads the real git's diffs of copies, renames and binary files with awkward names. That a link with a new target keeps no lines is only tested too: test/git_links.stet turns files, folders, links and submodules into each other, and checks that only lines with the same text are paired.
 - **That diff_rules.stet reads a hunk as git means it.** test/git.stet has the real git compare 500 random edits, with context and without, and checks every line's position against the files' text. Three examples have counts that were recorded from gcov, but no test runs a coverage tool.
 
 That each entry has a side and a category is checked at run time. The proofs cover the calls that return, and say nothing of time or memory. test/large.stet runs a million lines, with patterns, without, and as a submodule, and test/large_text.stet times the readers on texts of millions of lines.

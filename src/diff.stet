@@ -22,23 +22,20 @@ pub fn files_in(text: [u8]) -> List<FileChange> fails BadDiff {
 type Kind = added | deleted | edited | new_mode | renamed | copied
 
 // What a file's headers say. The paths are the same unless it's renamed or copied.
-data Headers { kind: Kind, old_path: Text, new_path: Text }
+//
+// A binary file is replaced, and so is a link with a new target, whose hunk says nothing of the
+// code behind it. Their lines can't be followed, so all the old ones go and all the new ones are
+// added.
+data Headers { kind: Kind, old_path: Text, new_path: Text, is_replaced: Bool = false }
 
 fn Headers.changes(self, take hunks: List<Hunk>) -> List<FileChange> {
   match @kind {
     :added | :copied => [:added(@new_path)]
     :deleted => [:deleted(@old_path)]
+    :edited | :new_mode | :renamed if @is_replaced => [:deleted(@old_path), :added(@new_path)]
     :new_mode if hunks.is_empty() => []
     :edited | :new_mode => [:edited(@new_path, hunks)]
     :renamed => [:renamed(@old_path, @new_path, hunks)]
-  }
-}
-
-// A binary file's lines can't be followed, so all the old ones go and all the new ones are added.
-fn Headers.binary_changes(self) -> List<FileChange> {
-  match @kind {
-    :added | :copied | :deleted => @changes([])
-    :edited | :new_mode | :renamed => [:deleted(@old_path), :added(@new_path)]
   }
 }
 
@@ -69,10 +66,10 @@ fn read_file(edit diff: DiffLines) -> List<FileChange> fails DiffProblem {
     }
   }
 
-  headers = read_headers(edit diff)
-  _ = diff.skip_field("index ", is_index)
+  var headers = read_headers(edit diff)
+  headers.is_replaced = read_index(edit diff) == link_mode
   if headers.kind != :edited and diff.are_between_files() { return headers.changes([]) }
-  if skip_binary(edit diff, headers) { return headers.binary_changes() }
+  if skip_binary(edit diff, headers) { return Headers { ..headers, is_replaced: true }.changes([]) }
 
   check_label(diff.next_field("--- "), headers.label(:before))
   check_label(diff.next_field("+++ "), headers.label(:after))
@@ -125,6 +122,16 @@ fn read_two_paths(edit diff: DiffLines, kind: Kind, names: [u8]) -> Headers fail
   target = unquoted(diff.next_field("{verb} to ")) else fail :bad_path
   if target != new_path.bytes or target == source { fail :paths_disagree }
   Headers { kind, old_path, new_path }
+}
+
+const link_mode = 0o120000
+
+// Takes the `index` line, which git prints if the contents changed, and returns any mode in it.
+fn read_index(edit diff: DiffLines) -> Int? fails DiffProblem {
+  if not diff.next_starts_with("index ") { return none }
+  field = diff.next_field("index ")
+  if not is_index(field) { fail :unexpected_line }
+  (try field.cut(' ').1).parse_digits(8)
 }
 
 // Takes the lines that stand for a binary file's contents, and returns whether there were any.

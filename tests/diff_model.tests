@@ -1,7 +1,9 @@
 // Writes a generated edit as a diff with any amount of context, and reads it back.
 
 import coverage { Change, FileChange, Hunk, read_diff }
-import ./samples { binary_files, binary_patch, edited_rename, file_to_link, no_hunks, two_edits }
+import ./samples {
+  binary_files, binary_patch, edited_rename, file_to_link, no_hunks, retargeted_link, two_edits,
+}
 
 // An untouched line is either shown as context or left out.
 table Fate | mark: Str | is_old: Bool | is_new: Bool {
@@ -70,7 +72,15 @@ test "a damaged diff is blamed on its first wrong line, or gives files that make
   target: u16,
   is_overwritten: Bool,
 ) {
-  whole = [two_edits, binary_patch, edited_rename, no_hunks, file_to_link, binary_files].join("\n")
+  whole = [
+    two_edits,
+    binary_patch,
+    edited_rename,
+    no_hunks,
+    file_to_link,
+    retargeted_link,
+    binary_files,
+  ].join("\n")
   var lines = whole.lines()
   stray = lines[Int(source) % lines.size]
   at = Int(target) % lines.size
