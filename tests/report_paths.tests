@@ -1,0 +1,73 @@
+// The path that a report's record gets, however the coverage tool spelled it.
+
+import coverage { BadReport, Change, Report, Run, compare, read_diff }
+import ./helpers { lcov, rows_under, run_of }
+import ./samples { edit_with_context }
+
+// Each run also has a line of t.c that ran.
+fn run_with(text: Str) -> Run {
+  var run = run_of([("t.c", "1")])
+  run.add_lcov(lcov(text))
+  run
+}
+
+fn report_on_header(later: Str) -> Report {
+  before = [run_with("SF:test/../h.h | DA:1,1 | end_of_record")]
+  compare(Change.new([]), before, [run_with(later)], ["test/"])
+}
+
+const lost_header = "SF:test/../h.h | DA:1,0 | end_of_record"
+
+test "a pattern doesn't hide a file whose path only passes through its folder" {
+  report = report_on_header(lost_header)
+  expect report.verdict() == :needs_tests
+  expect rows_under(report.summary(), "Indirect losses") == ["h.h:1"]
+  expect report.left_out.is_empty()
+}
+
+test "records add up under two spellings of a path" {
+  report = report_on_header("{lost_header} | SF:h.h | DA:1,1 | end_of_record")
+  expect report.verdict() == :clean
+}
+
+test "a path and the root are simplified before the root is taken off" {
+  cases: List<(Str, Str, Str)> = [
+    ("", "././a.c", "a.c"),
+    ("", "a/b/./../../c.c", "c.c"),
+    ("", "../../a.c", "../../a.c"),
+    ("", "a./..b/.c", "a./..b/.c"),
+    ("ci", "./ci/a.c", "a.c"),
+    ("/ci/src", "/ci/build/../src/a.c", "a.c"),
+    ("/ci/build/..", "/ci/a.c", "a.c"),
+    ("/ci", "/ci/../a.c", "/a.c"),
+    (".", "/a.c", "/a.c"),
+    ("", "/../a.c", "/../a.c"),
+    ("", "a//../b.c", "a//../b.c"),
+    ("", "a/..", "a/.."),
+  ]
+
+  for (root, path, expected) in cases {
+    var run = Run.new()
+    run.add_lcov("SF:{path}\nend_of_record", root)
+    expect run == run_of([(expected, "")])
+  }
+}
+
+test "a path that comes to nothing is refused" {
+  var run = run_of([("t.c", "1")])
+  expect run.add_lcov("SF:a/../\nend_of_record") fails BadReport { line: 1, reason: :empty_path }
+  expect run == run_of([("t.c", "1")])
+}
+
+test "a part that's dropped needn't be UTF-8" {
+  latin: List<u8> = [0xE9]
+  var run = Run.new()
+  run.add_lcov(concat(["SF:", latin, "/../a.c\nend_of_record"]))
+  expect run == run_of([("a.c", "")])
+}
+
+test "paths that are given by hand, a diff's paths and the patterns stay as they're written" {
+  runs = [run_of([("a.c", "1"), ("x/../a.c", "1")])]
+  expect compare(Change.new([]), runs, runs, ["x/../a.c"]).left_out == ["x/../a.c"]
+  expect read_diff(edit_with_context.replace("a.c", "x/../a.c")) is [:edited("x/../a.c", _)]
+}
