@@ -1,6 +1,7 @@
 // Writes generated counts as LCOV, and compares reading that with adding them one by one.
 
 import coverage { BadReport, Run }
+import ./helpers { run_of }
 
 type Small = u8 where it <= 2
 
@@ -62,4 +63,55 @@ test "a bad line is blamed wherever it is, and the run is left as it was" (
   lines.insert(at, each("DA:0,1", "BRDA:1,0,0,x", "<html>"))
   expect run.add_lcov(lines.join("\n"), "/ci") fails BadReport { line, .. } and line == at + 1
   expect run == added_one_by_one(earlier)
+}
+
+table Part | spelling: Str {
+  plain    | "a"
+  dotted   | "..a."
+  empty    | ""
+  here     | "."
+  up       | ".."
+}
+
+fn spelled(parts: [Part]) -> Text { parts.map(part => part.spelling).join("/") }
+
+// Drops one `./` or `name/../` at a time, until none is left.
+fn rewritten(path: Str) -> Text {
+  for at in 0..path.size {
+    if at > 0 and path[at - 1] != '/' { continue }
+    for detour in ["./", "a/../", "..a./../"] {
+      if path[at..].strip_prefix(detour) is some(rest) { return rewritten(path[..at] + rest) }
+    }
+  }
+
+  path
+}
+
+fn with_slash(folder: Str) -> Text {
+  if folder.is_empty() { "" } else { "{folder.strip_suffix("/") else folder}/" }
+}
+
+fn expected_path(path: Str, root: Str) -> Text? {
+  whole = rewritten(path)
+  inside = whole.strip_prefix(rewritten(with_slash(root))) else whole
+  if inside.is_empty() { none } else { inside }
+}
+
+fn expect_path(path: Str, root: Str) {
+  var run = Run.new()
+  text = "SF:{path}\nend_of_record"
+  if expected_path(path, root) is some(expected) {
+    run.add_lcov(text, root)
+    expect run == run_of([(expected, "")])
+  } else {
+    expect run.add_lcov(text, root) fails BadReport { line: 1, reason: :empty_path }
+  }
+}
+
+test "a record's path depends only on what the spellings simplify to" (
+  path: List<Part>,
+  root: List<Part>,
+) {
+  expect_path(spelled(path), spelled(root))
+  expect_path(spelled(root + path), spelled(root))
 }
