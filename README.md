@@ -66,7 +66,8 @@ demo/main.stet gives its hunks and counts by hand, with branches and a function 
 - `change.new_position(path, line)` and `change.old_position(path, line)` map a line to the other side.
 
 **A run** is one run of the whole test suite. Fill it with `add_lcov(text, root)`, or with `add_line(path, line, count)` and `add_branch(path, line, branch, count)`.
-- `add_lcov` reads each record's `DA` and `BRDA` lines, and numbers each line's branches from 0 within the record. The optional `root` is taken off the paths inside it, and then so is a leading `./`. Records for the same file add up, and empty text adds nothing.
+- `add_lcov` reads each record's `DA` and `BRDA` lines, and numbers each line's branches from 0 within the record. The optional `root` is taken off the paths inside it. Records for the same file add up, and empty text adds nothing.
+- A report's paths and the root are first simplified by their text alone, by dropping each `./` and each `name/../`. So `test/../h.h` is h.h, and `../u.js` stays as it is. Paths that you give by hand, a diff's paths and the patterns stay as they're written.
 - Add the counts of 0 too, since a line that isn't listed is taken not to be code. Use `add_file(path)` for a file that was measured and has no code.
 - Add the shards of one run to the same Run. As separate Runs, they'd look flaky.
 - Number each branch within its line, and not by the line that it jumps to, which an edit can shift. Spell paths exactly as the change does.
@@ -159,7 +160,7 @@ If you give patterns, the rules below on entries, findings and the verdict are a
 - **The summary.** Those of generated projects are read back, to check that their ranges name exactly the findings, that their rows add up to "in all", and that their totals, headline and missing reports are the report's. Fixed examples check the layout, and the "Left out" line. Drawn file names check that none can forge a row, or put a control character in a summary or a refusal.
 - **The rest of a report:** the choice among the other categories, that nothing is listed twice, that lines and branches are kept apart, and the order of entries and of missing reports. Reports are compared with generated projects whose lines know their own history. Those include files that swap or reuse paths, files inside a changed path, empty runs, runs with none of a file's lines or branches, reports missing on both sides, and paths that are left out.
 - **Which file, hunk or move a `BadChange` blames.** Generated diffs are damaged, and checked against a reader that goes line by line. Fixed examples check the wording of each refusal.
-- **The rest of the readers:** which text is refused, which line is blamed and why; a diff's files, with their kinds, paths and order; and that each stretch is one hunk, numbered as by `-U0`. Generated diffs and reports are read back, and damaged. test/git_files.stet reads the real git's diffs of copies, renames and binary files with awkward names. That a link with a new target keeps no lines is only tested too: test/git_links.stet turns files, folders, links and submodules into each other, and checks that only lines with the same text are paired.
+- **The rest of the readers:** which text is refused, which line is blamed and why; a diff's files, with their kinds, paths and order; and that each stretch is one hunk, numbered as by `-U0`. Generated diffs and reports are read back, and damaged. That two spellings of a report's path give the same answer is tested against a slow simplifier. test/git_files.stet reads the real git's diffs of copies, renames and binary files with awkward names. That a link with a new target keeps no lines is only tested too: test/git_links.stet turns files, folders, links and submodules into each other, and checks that only lines with the same text are paired.
 - **That diff_rules.stet reads a hunk as git means it.** test/git.stet has the real git compare 500 random edits, with context and without, and checks every line's position against the files' text. Three examples have counts that were recorded from gcov, but no test runs a coverage tool.
 
 That each entry has a side and a category is checked at run time. The proofs cover the calls that return, and say nothing of time or memory. test/large.stet runs a million lines, with patterns, without, and as a submodule, and test/large_text.stet times the readers on texts of millions of lines.

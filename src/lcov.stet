@@ -1,5 +1,6 @@
 // Reads the records of an LCOV report.
 
+import ./lcov_paths { Origin }
 import ./lines { lines_of }
 import ./runs { Count, LineNumber }
 
@@ -31,20 +32,19 @@ type Row =
   | end
   | ignored
 
-pub fn records_in(text: [u8], root: Str) -> List<Record> fails BadReport {
+pub fn records_in(text: [u8], origin: Origin) -> List<Record> fails BadReport {
   // Every line is well formed, and the records hold just what those say, in order.
-  claim if succeeds { rows_of(result) == rows_in(lines_of(text), folder_of(root)) }
+  claim if succeeds { rows_of(result) == rows_in(lines_of(text), origin) }
   claim if succeeds {
     every record in result { has_numbered_branches(record.counts) }
   }
 
-  folder = folder_of(root)
   lines = lines_of(text)
   var reader = Reader {}
   for at, line in lines {
-    invariant reader.rows() == rows_in(lines[..at], folder)
+    invariant reader.rows() == rows_in(lines[..at], origin)
 
-    reader.add(row_of(line, folder)) catch reason { fail BadReport { line: at + 1, reason } }
+    reader.add(row_of(line, origin)) catch reason { fail BadReport { line: at + 1, reason } }
   }
 
   if reader.open is not none { fail BadReport { line: lines.size, reason: :unended_record } }
@@ -96,9 +96,9 @@ fn OpenRecord.add_branch(edit self, line: LineNumber, has_run: Bool) {
   @branches_on[line] = branch + 1
 }
 
-fn row_of(whole_line: [u8], folder: Str) -> Row fails ReportProblem {
+fn row_of(whole_line: [u8], origin: Origin) -> Row fails ReportProblem {
   line = whole_line.strip_suffix("\r") else whole_line
-  if line.strip_prefix("SF:") is some(path) { return :start(path_within(folder, path)) }
+  if line.strip_prefix("SF:") is some(path) { return start_row(path, origin) }
   if line.strip_prefix("DA:") is some(fields) { return line_row(fields) }
   if line.strip_prefix("BRDA:") is some(fields) { return branch_row(fields) }
   if line == "end_of_record" { return :end }
@@ -112,15 +112,9 @@ fn is_ignored(line: [u8]) -> Bool {
   line.trim().is_empty() or line.starts_with("#") or (tag_size > 0 and line.get(tag_size) == ':')
 }
 
-fn folder_of(root: Str) -> Text {
-  if root.is_empty() or root.ends_with("/") { root } else { "{root}/" }
-}
-
-fn path_within(folder: Str, full_path: [u8]) -> Text fails ReportProblem {
-  inside = full_path.strip_prefix(folder) else full_path
-  path = inside.strip_prefix("./") else inside
-  if path.is_empty() { fail :empty_path }
-  path.utf8() else fail :path_not_utf8
+fn start_row(written: [u8], origin: Origin) -> Row fails ReportProblem {
+  path = origin.resolve(written) else fail :empty_path
+  :start(path.into_text() else fail :path_not_utf8)
 }
 
 // Reads `line,count`, which a checksum may follow.
@@ -150,9 +144,9 @@ fn is_above_zero(count: [u8]) -> Bool fails ReportProblem {
 
 // The claims are written in terms of these definitions.
 
-spec fn rows_in(lines: [[u8]], folder: Str) -> [Row] fails ReportProblem {
+spec fn rows_in(lines: [[u8]], origin: Origin) -> [Row] fails ReportProblem {
   last = lines.last() else return []
-  followed_by(rows_in(lines[..lines.size - 1], folder), row_of(last, folder))
+  followed_by(rows_in(lines[..lines.size - 1], origin), row_of(last, origin))
 }
 
 spec fn followed_by(rows: [Row], row: Row) -> [Row] {

@@ -2,6 +2,7 @@
 
 import ./lcov { BadReport, Record, records_in }
 import ./paths { printable }
+import ./lcov_paths { Origin }
 
 // A line, or one of the branches on it.
 pub data Point { path: Text, line: Int, branch: Int? = none }
@@ -112,18 +113,19 @@ fn Run.add(edit self, point: Point, count: Int) fails BadCount {
 
 // Adds all the records of an LCOV report, or none if it's refused. Records for the same file add up
 // as shards do. `root` is the folder that was measured, and is taken off the paths inside it.
+// Each `./` and `name/../` is dropped.
 pub fn Run.add_lcov(edit self, text: [u8], root: Str = "") fails BadReport {
   claim never panics
   claim terminates
 
   // A report is read whole, or it's refused and the run is left as it was.
-  claim if records_in(text, root) returns all {
+  claim if records_in(text, Origin.new(root)) returns all {
     succeeds and @has_gained(all, old self)
   } else {
     fails and identical(self, old self)
   }
 
-  records = records_in(text, root)
+  records = records_in(text, Origin.new(root))
   for record in records { @add_record(record) }
 }
 

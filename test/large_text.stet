@@ -55,6 +55,12 @@ fn reads_one_long_record_and_many_short_ones() -> Bool {
     and run.ran(Point { path: "a.c", line: count, branch: 0 }) == true
 }
 
+fn simplifies_a_long_path() -> Bool {
+  var run = Run.new()
+  run.add_lcov("SF:{"x/./".repeat(count)}{"../".repeat(count)}a.c\nend_of_record")
+  run.has_report("a.c")
+}
+
 fn adds_many_reports_to_one_run() -> Bool {
   var run = Run.new()
   for line in 1..=count { run.add_lcov("SF:a.c\nDA:{line},1\nend_of_record") }
@@ -77,6 +83,7 @@ fn main() -> u8 {
     passes("long paths", reads_a_rename_of_long_paths),
     passes("deep folders", follows_lines_in_deep_folders),
     passes("long and short records", reads_one_long_record_and_many_short_ones),
+    passes("many dots", simplifies_a_long_path),
     passes("many reports", adds_many_reports_to_one_run),
   ]
 

@@ -99,7 +99,7 @@ test "a number may have any number of digits" {
   expect run_from(text) == branching_run("01", [1])
 }
 
-test "a path loses the root and then a leading ./, and nothing else" {
+test "a path loses the root, and is otherwise only simplified" {
   cases: List<(Str, Str, Str)> = [
     ("", "/ci/a.c", "/ci/a.c"),
     ("/", "/ci/a.c", "ci/a.c"),
@@ -107,8 +107,8 @@ test "a path loses the root and then a leading ./, and nothing else" {
     ("/ci", "/ci/ci/a.c", "ci/a.c"),
     ("/ci", "/x/ci/a.c", "/x/ci/a.c"),
     ("/ci", "/ci", "/ci"),
-    ("ci", "./ci/a.c", "ci/a.c"),
-    ("", "././a.c", "./a.c"),
+    ("ci", "./ci/a.c", "a.c"),
+    ("", "././a.c", "a.c"),
     ("", ` ../é, b:\c `, ` ../é, b:\c `),
   ]
 
