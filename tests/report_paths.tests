@@ -1,6 +1,6 @@
 // The path that a report's record gets, however the coverage tool spelled it.
 
-import coverage { BadReport, Change, Report, Run, compare, read_diff }
+import coverage { BadReport, Change, Hunk, Report, Run, compare, read_diff }
 import ./helpers { lcov, rows_under, run_of }
 import ./samples { edit_with_context }
 
@@ -70,4 +70,44 @@ test "paths that are given by hand, a diff's paths and the patterns stay as they
   runs = [run_of([("a.c", "1"), ("x/../a.c", "1")])]
   expect compare(Change.new([]), runs, runs, ["x/../a.c"]).left_out == ["x/../a.c"]
   expect read_diff(edit_with_context.replace("a.c", "x/../a.c")) is [:edited("x/../a.c", _)]
+}
+
+test "a report from a subfolder is compared under the diff's paths" {
+  folder = each("p", "p/")
+  var before = run_of([("t.c", "1")]), after = run_of([("t.c", "1")])
+  before.add_lcov(
+    lcov("SF:a.js | DA:2,1 | DA:3,1 | DA:4,1 | DA:5,0 | end_of_record"),
+    folder: folder,
+  )
+  after.add_lcov(
+    lcov("SF:a.js | DA:1,1 | DA:2,1 | DA:3,1 | DA:4,0 | end_of_record"),
+    folder: folder,
+  )
+
+  comment = Hunk { old_start: 1, old_count: 1, new_start: 0, new_count: 0 }
+  report = compare(Change.new([:edited("p/a.js", [comment])]), [before], [after])
+  expect report.verdict() == :clean
+  expect report.lines.count(:still_covered) == 4 and report.lines.count(:still_untested) == 1
+}
+
+test "the folder goes in front of a relative path, once the root is off" {
+  cases: List<(Str, Str, Str)> = [
+    ("", "../u.js", "u.js"),
+    ("", "../../u.js", "../u.js"),
+    ("/ci", "/ci/a.js", "p/a.js"),
+    ("/ci", "/usr/x.h", "/usr/x.h"),
+  ]
+
+  for (root, path, expected) in cases {
+    var run = Run.new()
+    run.add_lcov("SF:{path}\nend_of_record", root, folder: "p")
+    expect run == run_of([(expected, "")])
+  }
+}
+
+test "a path is refused if it's empty without the folder, or with it" {
+  var run = run_of([("t.c", "1")])
+  text = "SF:{each("", "./", "a/../", "../")}\nend_of_record"
+  expect run.add_lcov(text, folder: "p") fails BadReport { line: 1, reason: :empty_path }
+  expect run == run_of([("t.c", "1")])
 }
