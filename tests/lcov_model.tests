@@ -91,27 +91,33 @@ fn with_slash(folder: Str) -> Text {
   if folder.is_empty() { "" } else { "{folder.strip_suffix("/") else folder}/" }
 }
 
-fn expected_path(path: Str, root: Str) -> Text? {
+fn expected_path(path: Str, root: Str, folder: Str) -> Text? {
   whole = rewritten(path)
   inside = whole.strip_prefix(rewritten(with_slash(root))) else whole
-  if inside.is_empty() { none } else { inside }
+  placed: Text = if inside.starts_with("/") {
+    inside
+  } else {
+    rewritten(with_slash(folder) + inside)
+  }
+
+  if inside.is_empty() or placed.is_empty() { none } else { placed }
 }
 
-fn expect_path(path: Str, root: Str) {
+fn expect_path(path: Str, root: Str, folder: Str) {
   var run = Run.new()
   text = "SF:{path}\nend_of_record"
-  if expected_path(path, root) is some(expected) {
-    run.add_lcov(text, root)
+  if expected_path(path, root, folder) is some(expected) {
+    run.add_lcov(text, root, folder)
     expect run == run_of([(expected, "")])
   } else {
-    expect run.add_lcov(text, root) fails BadReport { line: 1, reason: :empty_path }
+    expect run.add_lcov(text, root, folder) fails BadReport { line: 1, reason: :empty_path }
   }
 }
 
 test "a record's path depends only on what the spellings simplify to" (
   path: List<Part>,
   root: List<Part>,
+  folder: List<Part>,
 ) {
-  expect_path(spelled(path), spelled(root))
-  expect_path(spelled(root + path), spelled(root))
+  expect_path(each(spelled(path), spelled(root + path)), spelled(root), each(spelled(folder), ""))
 }
