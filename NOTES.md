@@ -51,6 +51,6 @@ Rules 1 to 7 are about the files that aren't left out.
 - A link is known only by the mode 120000 on its `index` line. Without that line, it's read as a plain file.
 - A binary file or a link that's renamed and changed is deleted under its old path and added under its new one.
 - A rename or a change of mode needs no hunks even if its headers say that the contents changed, since `git diff -w` prints that.
-- In a report, only what's left of the paths has to be UTF-8. A path is empty if nothing is left once it's simplified and the root is off. An empty root is no root, and only `/` separates folders.
+- In a report, only what's left of the paths has to be UTF-8. A path is empty if nothing is left once it's simplified and the root is off, or once the folder is on, as with `../` in `p`. A root or a folder may end with `/`, and an empty one is none. Only `/` separates folders.
 - Simplifying drops only whole parts that a `/` follows, and a name isn't empty, `.` or `..`. So `a/..`, `/../a` and `a//../b` stay as they are. The root is simplified as though it ended with `/`.
 - In a report, a line of only whitespace is blank, a number is only digits, and a branch's block and name may be anything, even empty.

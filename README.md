@@ -65,9 +65,10 @@ demo/main.stet gives its hunks and counts by hand, with branches and a function 
 - A `Move { from, to, count }` says that some removed lines are the same code as some added ones, in any file. They're then compared like untouched lines.
 - `change.new_position(path, line)` and `change.old_position(path, line)` map a line to the other side.
 
-**A run** is one run of the whole test suite. Fill it with `add_lcov(text, root)`, or with `add_line(path, line, count)` and `add_branch(path, line, branch, count)`.
+**A run** is one run of the whole test suite. Fill it with `add_lcov(text, root, folder)`, or with `add_line(path, line, count)` and `add_branch(path, line, branch, count)`.
 - `add_lcov` reads each record's `DA` and `BRDA` lines, and numbers each line's branches from 0 within the record. The optional `root` is taken off the paths inside it. Records for the same file add up, and empty text adds nothing.
-- A report's paths and the root are first simplified by their text alone, by dropping each `./` and each `name/../`. So `test/../h.h` is h.h, and `../u.js` stays as it is. Paths that you give by hand, a diff's paths and the patterns stay as they're written.
+- If the tests ran in a subfolder, give the optional `folder`. Node, run in p/, writes `SF:a.js` where git says p/a.js, so read that with `add_lcov(text, folder: "p")`. Once the root is off, the folder goes in front of each path that doesn't begin with `/`.
+- A report's paths are simplified by their text alone, by dropping each `./` and each `name/../`. That's done before the root is taken off, and again once the folder is on. So `test/../h.h` is h.h, and `../u.js` in the folder `p` is u.js. Paths that you give by hand, a diff's paths and the patterns stay as they're written.
 - Add the counts of 0 too, since a line that isn't listed is taken not to be code. Use `add_file(path)` for a file that was measured and has no code.
 - Add the shards of one run to the same Run. As separate Runs, they'd look flaky.
 - Number each branch within its line, and not by the line that it jumps to, which an edit can shift. Spell paths exactly as the change does.

@@ -1,19 +1,25 @@
 // Turns a report's paths into the project's.
 
-// Where a report was made. The root is simplified, and is empty or ends with `/`.
-pub type Origin { root: List<u8> }
+// Where a report was made. Each field is simplified, and is empty or ends with `/`.
+pub type Origin { root: List<u8>, folder: List<u8> }
 
-pub fn Origin.new(root: Str) -> Origin { Origin { root: prefix_of(root) } }
+pub fn Origin.new(root: Str, folder: Str) -> Origin {
+  Origin { root: prefix_of(root), folder: prefix_of(folder) }
+}
 
 fn prefix_of(folder: Str) -> List<u8> {
   if folder.is_empty() or folder.ends_with("/") { return simplified(folder) }
   simplified("{folder}/")
 }
 
-// Returns none if nothing is left of the path.
+// Takes the root off a path and puts the folder on. Returns none if either step leaves nothing.
 pub fn Origin.resolve(self, written: [u8]) -> List<u8>? {
   whole = simplified(written)
-  path = whole.strip_prefix(@root) else whole
+  inside = whole.strip_prefix(@root) else whole
+  if inside.is_empty() { return none }
+  if inside.starts_with("/") { return inside }
+
+  path = simplified(@folder + inside)
   if path.is_empty() { none } else { path }
 }
 

@@ -113,19 +113,20 @@ fn Run.add(edit self, point: Point, count: Int) fails BadCount {
 
 // Adds all the records of an LCOV report, or none if it's refused. Records for the same file add up
 // as shards do. `root` is the folder that was measured, and is taken off the paths inside it.
-// Each `./` and `name/../` is dropped.
-pub fn Run.add_lcov(edit self, text: [u8], root: Str = "") fails BadReport {
+// `folder` is where that is in the project, and then goes in front of each path that doesn't begin
+// with `/`. Each `./` and `name/../` is dropped.
+pub fn Run.add_lcov(edit self, text: [u8], root: Str = "", folder: Str = "") fails BadReport {
   claim never panics
   claim terminates
 
   // A report is read whole, or it's refused and the run is left as it was.
-  claim if records_in(text, Origin.new(root)) returns all {
+  claim if records_in(text, Origin.new(root, folder)) returns all {
     succeeds and @has_gained(all, old self)
   } else {
     fails and identical(self, old self)
   }
 
-  records = records_in(text, Origin.new(root))
+  records = records_in(text, Origin.new(root, folder))
   for record in records { @add_record(record) }
 }
 
