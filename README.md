@@ -54,6 +54,10 @@ Reading text has two limits:
 - **Text that's cut off between hunks, files or records looks whole.** So does a diff that stops after the headers of a rename or a new mode. Check that git and your coverage tool succeeded.
 - **Branches are mismatched if a tool lists a line's branches differently from one record to another,** since they're numbered in the order listed.
 
+**If you use Node's own coverage, don't rely on the branch results.** Its reports don't say which arm of a branch is which. For a function `f(a)` that has `return a ? 1 : 2`:
+- **A real loss can pass.** Changing the test from `f(1)` to `f(0)` is `:clean`, though one arm lost its test.
+- **A false loss can be reported.** Splitting the calls `f(1)` and `f(0)` into two shards of a run gives a loss, though both arms still ran.
+
 demo/main.stet gives its hunks and counts by hand, with branches and a function that moves to another file.
 
 ## What you give it
@@ -162,6 +166,6 @@ If you give patterns, the rules below on entries, findings and the verdict are a
 - **The rest of a report:** the choice among the other categories, that nothing is listed twice, that lines and branches are kept apart, and the order of entries and of missing reports. Reports are compared with generated projects whose lines know their own history. Those include files that swap or reuse paths, files inside a changed path, empty runs, runs with none of a file's lines or branches, reports missing on both sides, and paths that are left out.
 - **Which file, hunk or move a `BadChange` blames.** Generated diffs are damaged, and checked against a reader that goes line by line. Fixed examples check the wording of each refusal.
 - **The rest of the readers:** which text is refused, which line is blamed and why; a diff's files, with their kinds, paths and order; and that each stretch is one hunk, numbered as by `-U0`. Generated diffs and reports are read back, and damaged. That two spellings of a report's path give the same answer is tested against a slow simplifier. test/git_files.stet reads the real git's diffs of copies, renames and binary files with awkward names. That a link with a new target keeps no lines is only tested too: test/git_links.stet turns files, folders, links and submodules into each other, and checks that only lines with the same text are paired.
-- **That diff_rules.stet reads a hunk as git means it.** test/git.stet has the real git compare 500 random edits, with context and without, and checks every line's position against the files' text. Three examples have counts that were recorded from gcov, but no test runs a coverage tool.
+- **That diff_rules.stet reads a hunk as git means it.** test/git.stet has the real git compare 500 random edits, with context and without, and checks every line's position against the files' text. Three examples have counts that were recorded from gcov, and two from Node, but no test runs a coverage tool.
 
 That each entry has a side and a category is checked at run time. The proofs cover the calls that return, and say nothing of time or memory. test/large.stet runs a million lines, with patterns, without, and as a submodule, and test/large_text.stet times the readers on texts of millions of lines.
