@@ -1,7 +1,8 @@
 # Notes
 
 ## Open questions
-- What if a rename or a declared move has one path that a pattern matches, and one that none does? For now each path is judged alone. Code that comes out of a left-out path is added, so it needs tests even if it wasn't edited. Code that goes into one is removed, so it's never a loss. Leaving out both paths would hide untested code in a file that no pattern matches.
+- What of a relative link that's moved to another folder, where the same target means another file? Git prints a plain rename with no mode, so for now its lines are followed as untouched, against rule 15. A caller who knows can name it as deleted and added.
+- What of the files in a submodule or a folder's link that's added, removed or moved? Its path is named on one side only, so for now they count as untouched, and their reports are missing on the other side. Such a change is `:inconclusive` at best, and their untested code isn't listed.
 
 ## Rules that must always hold
 Rules 1 to 7 are about the files that aren't left out.
@@ -40,6 +41,7 @@ Rules 1 to 7 are about the files that aren't left out.
 - A report on a file that can't be there, such as a deleted file after the change, is refused.
 - A report on a left-out file is never refused as stale. `Change.new` and the readers don't see the patterns, so they refuse bad input even in such a file.
 - A side whose reports are all on left-out files measured nothing, so the pattern `*` makes any change `:inconclusive`.
+- Where a rename or a move has just one path left out, each path is judged alone. So code that comes out of a left-out path needs tests even if it wasn't edited, and code that goes into one is never a loss.
 - "Left out" counts paths, so a file that's renamed from one left-out path to another counts twice. The number has no commas.
 - Lines are numbered from 1, up to 2^56, and a negative count is refused. A file's length isn't known, so a line past its end isn't noticed.
 - If a path has a line break or another character that's unsafe to print, the summary and the refusals show those characters, and that path's backslashes, as `\xHH`. Entries and failures hold the path as it was given.
