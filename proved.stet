@@ -79,6 +79,15 @@ pub proof fn code_is_compared_with_itself(
       }
     }
   }
+
+  // An entry follows the Change, which in turn follows the diff.
+  if Change.new(files, moves) returns change and compare(change, before, after) returns report {
+    prove every entry in report.breakdown(measure).entries {
+      if entry.state(side) is some(here) {
+        carried(here.point, side, change) == entry.state(opposite(side))?.point
+      }
+    }
+  }
 }
 
 spec fn is_at(point: Point?, place: Place?, branch: Int?) -> Bool {
@@ -796,11 +805,11 @@ pub proof fn replaced_code_is_never_untouched(
 
     left_out = left_out_paths(change, before, after, patterns)
     if left_out.is_empty() {
-      unmatched_patterns_change_nothing(change, before, after, patterns)
       dead_ends_have_one_side(change, before, after, side, measure)
       return
     }
 
+    // Leaving paths out gives no line a position, so the same holds of what remains.
     paths = Set.of(left_out)
     rest = change_without(change, paths)
     prove every path: Text {
@@ -816,11 +825,6 @@ pub proof fn replaced_code_is_never_untouched(
       prove compare(rest, earlier, later) succeeds
       if compare(rest, earlier, later) returns usual {
         prove identical(usual.lines, report.lines) and identical(usual.branches, report.branches)
-        prove every entry in report.breakdown(measure).entries {
-          if entry.state(side) is some(here) and is_replaced(files, here.point.path) {
-            leads_nowhere(rest, here.point.path)
-          }
-        }
       }
     }
   }
@@ -881,8 +885,6 @@ pub proof fn untested_replaced_code_is_reported(
       and compare(change, before, after, patterns) returns report {
     any entry in report.untested_additions() { entry.point() == point }
   }
-
-  prove is_line(point.line)
 
   positions_follow_the_diff(files, moves, point.path, point.line)
   if Change.new(files, moves) returns change {

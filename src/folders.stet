@@ -15,10 +15,6 @@ pub fn Folders.enclose(self, path: Str) -> Bool {
   claim result == any folder: Text { @paths.has(folder) and is_inside(path, folder) }
 
   for at, byte in path.bytes {
-    invariant every folder: Text {
-      if @paths.has(folder) and is_inside(path, folder) { folder.size >= at }
-    }
-
     if byte == '/' and @sizes.has(at) and @paths.has(path[..at]) { return true }
   }
 
