@@ -62,7 +62,7 @@ demo/main.stet gives its hunks and counts by hand, with branches and a function 
 
 ## What you give it
 **The change** is `Change.new(files, moves)`. A file that it doesn't name is untouched, unless it's inside a path that the change names on both sides.
-- `coverage.read_diff(text)` makes the files from what `git diff` prints, as text or bytes, in the diff's order. It can have any amount of context. A copy is an added file, a changed binary file or a symbolic link with a new target is deleted and then added, and a file whose mode alone changed is skipped. It refuses a merge's combined diff, color, and prefixes other than `a/` and `b/`. It also refuses `git diff --no-index old new`, which gives a file two paths with no rename. To override a user's settings, give git `--no-color --no-ext-diff --no-textconv --submodule=short --src-prefix=a/ --dst-prefix=b/`.
+- `coverage.read_diff(text)` makes the files from what `git diff` prints, as text or bytes, in the diff's order. It can have any amount of context. A copy is an added file, a changed binary file or a symbolic link with a new target is deleted and then added, and a file whose mode alone changed is skipped. It refuses a merge's combined diff, color, and prefixes other than `a/` and `b/`. It also refuses `git diff --no-index old new`, which gives a file two paths with no rename. To override a user's settings, give git `--no-color --no-ext-diff --no-textconv --submodule=short --ignore-submodules=untracked --src-prefix=a/ --dst-prefix=b/`.
 - Each file is `:added(path)`, `:deleted(path)`, `:edited(path, hunks)` or `:renamed(old_path, new_path, hunks)`. Give `compare` patterns for files that your coverage tool never reports on, such as documents, or their reports will count as missing. To insist on a report for an untouched file, name it as `:edited(path, [])`.
 - Git names an updated submodule, such as `lib`, and none of its files. So where the change names `lib` on both sides, each unnamed file whose path begins with `lib/` counts as deleted and then added. All its untested code is then an untested addition, and its reports are expected on both sides once any run reports on it. The same goes for a link that's pointed at another folder.
 - A `Hunk` is the four numbers of a header from `git diff -U0`, where a count that git leaves out is 1. Every line in a hunk counts as rewritten, so don't copy the headers of a diff that has context lines.
