@@ -83,8 +83,17 @@ pub proof fn code_is_compared_with_itself(
   // An entry follows the Change, which in turn follows the diff.
   if Change.new(files, moves) returns change and compare(change, before, after) returns report {
     prove every entry in report.breakdown(measure).entries {
-      if entry.state(side) is some(here) {
-        carried(here.point, side, change) == entry.state(opposite(side))?.point
+      if entry.state(side)?.point is some(here) and is_line(here.line) {
+        is_at(
+          entry.state(opposite(side))?.point,
+          destination(files, moves, side, here.path, here.line),
+          here.branch,
+        )
+      }
+    } by {
+      if entry.state(side)?.point is some(here) and is_line(here.line) {
+        prove carried(here, side, change) == entry.state(opposite(side))?.point
+        positions_follow_the_diff(files, moves, here.path, here.line)
       }
     }
   }
