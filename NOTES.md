@@ -1,11 +1,7 @@
 # Notes
 
-## Open questions
-- What of a relative link that's moved to another folder, where the same target means another file? Git prints a plain rename with no mode, so for now its lines are followed as untouched, against rule 15. A caller who knows can name it as deleted and added.
-- What of the files in a submodule or a folder's link that's added, removed or moved? Its path is named on one side only, so for now they count as untouched, and their reports are missing on the other side. Such a change is `:inconclusive` at best, and their untested code isn't listed.
-
 ## Rules that must always hold
-Rules 1 to 7 are about the files that aren't left out.
+These take the diff and the reports at their word, and README.md's "Limits" says where those can mislead. Rules 1 to 7 are about the files that aren't left out.
 
 1. The gains and losses add up exactly to the change in covered lines, and likewise for branches.
 2. An untouched line is called a loss only if every earlier run covered it and no later run did.
@@ -14,14 +10,14 @@ Rules 1 to 7 are about the files that aren't left out.
 5. No untested new line and no lost line goes unreported.
 6. A line is only ever compared with itself, wherever the edit or a declared move has put it.
 7. A change is `:clean` exactly when it has no loss, no untested addition, no missing report, no side that measured nothing, and nothing in `excluded_covered` or `included_untested`.
-8. Input is refused only if it contradicts itself, has a number that's out of range, or is text that isn't a git diff or an LCOV report.
+8. Input is refused only if it contradicts itself, has a number that's out of range or a path that isn't UTF-8, or is text that isn't a git diff or an LCOV report as README.md describes them. A diff and a report contradict each other when `git diff -B` omits a reported file that another was moved over.
 9. The summary's ranges name exactly the findings, whatever the files are called, and its rows add up to "in all".
 10. An LCOV report is read whole, just as if its counts had been added one by one, or it's refused and the run is left as it was.
 11. In an edited or renamed file, exactly the diff's `-` lines are removed and its `+` lines added, whatever the context.
 12. No text crashes either reader, and their time grows in step with its size.
 13. A path that a pattern matches gives no entry, finding or missing report, and is in no total. The report lists it if the change names it or a run reports on it.
 14. Patterns that match nothing change no answer, and nor do the patterns' order and repeats.
-15. Nothing in an updated submodule, or behind a link that's pointed elsewhere, is taken as untouched, whatever the patterns.
+15. Whatever the patterns, no line is taken as untouched in a link whose diff shows its mode and a new target, or in an unnamed file inside a path that's named on both sides, such as an updated submodule. That doesn't cover a link that git prints as a plain rename, or the files inside a path that's named on one side only.
 16. Two spellings of a report's path that simplify to the same path give the same answer.
 
 ## Other rules

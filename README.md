@@ -50,14 +50,6 @@ Lines
 
 Left out: 2 files
 ```
-Reading text has two limits:
-- **Text that's cut off between hunks, files or records looks whole.** So does a diff that stops after the headers of a rename or a new mode. Check that git and your coverage tool succeeded.
-- **Branches are mismatched if a tool lists a line's branches differently from one record to another,** since they're numbered in the order listed.
-
-**If you use Node's own coverage, don't rely on the branch results.** Its reports don't say which arm of a branch is which. For a function `f(a)` that has `return a ? 1 : 2`:
-- **A real loss can pass.** Changing the test from `f(1)` to `f(0)` is `:clean`, though one arm lost its test.
-- **A false loss can be reported.** Splitting the calls `f(1)` and `f(0)` into two shards of a run gives a loss, though both arms still ran.
-
 demo/main.stet gives its hunks and counts by hand, with branches and a function that moves to another file.
 
 ## What you give it
@@ -76,9 +68,8 @@ demo/main.stet gives its hunks and counts by hand, with branches and a function 
 - Add the counts of 0 too, since a line that isn't listed is taken not to be code. Use `add_file(path)` for a file that was measured and has no code.
 - Add the shards of one run to the same Run. As separate Runs, they'd look flaky.
 - Number each branch within its line, and not by the line that it jumps to, which an edit can shift. Spell paths exactly as the change does.
-- Branches are matched by their line and number. If a tool renumbers an untouched line's branches, as gcov does when a macro gains a condition, the wrong ones are compared and a new one can be called a loss.
 - If a run's report is missing, pass an empty `Run.new()` in its place. Do that too if it lacks a shard, since some of a file's lines or branches are taken for all of them.
-- If a run lists none of a file's branches while another run on the same side lists some, its report on them is missing. They're unknown on that side, and the file's lines are still judged. The same goes for missing lines. Nothing is missing where no run on a side lists any, so new code's branches go unnoticed if no later run records them.
+- If a run lists none of a file's branches while another run on the same side lists some, its report on them is missing. They're unknown on that side, and the file's lines are still judged. The same goes for missing lines. Nothing is missing where no run on a side lists any.
 
 **The patterns** are optional, as in `compare(change, before, after, leave_out: ["test/", "*.md"])`. A path that matches any of them is left out, as though the change hadn't named it and no run had reported on it. So it gives no entries, findings or missing reports, and is in no total.
 - A pattern that begins with `*` matches each path that ends with the rest of it. Any other that ends with `/` matches each path that begins with it. Any other matches just that path.
@@ -116,10 +107,34 @@ A person has to look at `excluded_covered` and `included_untested`. An inline fu
 
 A project with a million lines and half a million branches, run three times on each side, takes about 5 seconds and 1 GB, including the runs themselves. If any file is left out, the runs are copied without it, which takes up to a third of a gigabyte more. Each pattern is tried on each path.
 
+## Limits
+The package takes your diff and your reports at their word.
+
+**It can miss untested code.**
+- New code that your coverage tool doesn't list goes unnoticed, such as an inline function that nothing calls. So do new code's branches, if no later run records them.
+- An untouched file that no run reports on goes unnoticed, unless you name it in the change.
+- Text that's cut off between hunks, files or records looks whole, and so does a diff that stops after the headers of a rename or a new mode. A run that lacks a shard can look whole too. So check that git and your coverage tool succeeded.
+
+**It can compare the wrong code,** and so give a false loss or a false `:clean`, in each of these cases.
+- A report comes from the wrong commit.
+- The diff omits an edit, as it can under `--ignore-blank-lines` or `-I`.
+- A file has a lone carriage return, which ends a line for gcc but not for git.
+- The same code is there twice, and git matches one copy with the other.
+- The code behind an unchanged link is edited, since git names only the link's target.
+- A link is moved to where its target means another file. Git prints a plain rename, and it's followed as one.
+- A tool lists a line's branches differently from one record to another, since they're matched by their line and number. gcov does that when a macro gains a condition, or when a C++ template's instantiations change order.
+
+**If you use Node's own coverage, don't rely on the branch results.** Its reports don't say which arm of a branch is which. If `f(a)` has `return a ? 1 : 2`, changing the test from `f(1)` to `f(0)` is `:clean`, though one arm lost its test. Splitting those two calls into two shards of a run gives a loss, though both arms still ran.
+
+**It can't judge some real changes.**
+- It refuses `git diff -B` for a file that's moved over another. Git prints only the rename, so an earlier report on the overwritten file gives a `StaleReport`.
+- It refuses a path that isn't UTF-8, even a left-out one.
+- The files in a submodule or a folder's link that's added, removed or moved have missing reports, since they count as untouched and only one side has them. Unless you leave them out, the change is `:inconclusive` at best, and their untested code isn't listed.
+
 ## What's proved
 These hold for lines and for branches. Most are stated in proved.stet, and src/diff_rules.stet defines what hunks and moves mean.
 
-The proofs take your input at its word. "Untouched" means that the change doesn't say otherwise, and "the same branch" means the same number on the same line. If a diff omits an edit, the wrong lines are compared, which can give a false loss or a false `:clean`. Git omits the edits that `--ignore-blank-lines` or `-I` skips. It also names only the target when the code behind a link is edited, and prints a plain rename when a link is moved to where its target means another file.
+The proofs take your input at its word. "Untouched" means that the change doesn't say otherwise, and "the same branch" means the same number on the same line.
 
 **The input**
 - `Change.new` accepts a change exactly when it's consistent: its numbers are in range, no file is named twice on a side, each file's hunks line up without overlapping, and each move takes removed lines to added ones that no other move has.
@@ -153,7 +168,7 @@ If you give patterns, the rules below on entries, findings and the verdict are a
 - The untested additions are exactly the code with no old position that a later run lists and none covered, where no later run lacks its report.
 - Code is always in an unknown category if its report is missing on a side where the code exists. So added code needs no earlier report, and removed code no later one. A line's report is missing if a run lacks its file, or lists none of that file's lines while another run on that side lists some.
 - Code whose coverage varies between the runs on one side is always in a flaky or an unknown category.
-- `missing_reports` has exactly the files whose whole report, lines or branches are missing on a side where they're known to be, with the runs that lack each. A file is known if the change names it or a run on either side reports on it. An untouched file that every run leaves out is only noticed if you name it.
+- `missing_reports` has exactly the files whose whole report, lines or branches are missing on a side where they're known to be, with the runs that lack each. A file is known if the change names it or a run on either side reports on it.
 
 **The verdict**
 - It's `:needs_tests` exactly when the runs show such a loss or such an untested addition.
