@@ -91,6 +91,12 @@ test "a binary patch is a binary file" {
   expect refusal_of(first_lines(binary_patch, count)) is some((_, :ends_too_soon))
 }
 
+test "a file that's there twice is read twice, and left for Change.new to refuse" {
+  files = files_of("{edit_with_context}\n{edit_with_context}")
+  expect files.size == 2 and files == read_diff(edit_with_context) + read_diff(edit_with_context)
+  expect Change.new(files) fails :repeated_file(:before, "a.c")
+}
+
 test "empty text has no files" { expect read_diff("").is_empty() }
 
 test refusal_of {

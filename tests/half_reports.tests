@@ -1,6 +1,6 @@
 // A run reports on a file, but without the lines or the branches that another run has.
 
-import coverage { Change, MissingReport, Run, compare }
+import coverage { Change, Hunk, MissingReport, Run, compare }
 import ./helpers { branching_run, categories_of, rows_under, runs_of_a }
 
 test "a change doesn't pass because an earlier run has no branches" {
@@ -47,6 +47,15 @@ test "nothing is missing if a run has some of a file's branches, or if no run ha
   report = compare(Change.new([]), [both], [both, first_only])
   expect report.verdict() == :clean and report.missing_reports.is_empty()
   expect categories_of(report.branches) == [:still_covered, :covered_to_flaky]
+}
+
+test "a rewritten line passes if no later run lists any branches, though it had some" {
+  rewrite = Hunk { old_start: 1, old_count: 1, new_start: 1, new_count: 1 }
+  change = Change.new([:edited("a.c", [rewrite])])
+  report = compare(change, [branching_run("1", [1, 0])], [branching_run("1", [])])
+  expect report.verdict() == :clean
+  expect categories_of(report.branches) == [:removed_covered, :removed_untested]
+  expect report.branches.net_change() == -1
 }
 
 test "missing lines leave the file's branches to be judged, and other files" {

@@ -1,6 +1,6 @@
 // A symbolic link's hunk is about its target's name, while its counts are of the code behind it.
 
-import coverage { BadDiff, Change, Report, compare, read_diff }
+import coverage { BadDiff, Change, Hunk, Report, compare, read_diff }
 import ./helpers { rows_under, run_of }
 import ./samples { retargeted_link }
 
@@ -35,4 +35,10 @@ test "a link with a new target keeps no lines when it's renamed or copied" {
 
 test "a link's hunk is checked like any other" {
   expect read_diff("{retargeted_link}\n+v3.c") fails BadDiff { line: 10, reason: :too_many_lines }
+}
+
+test "without its index line, a link is read as a plain file" {
+  rewrite = Hunk { old_start: 1, old_count: 1, new_start: 1, new_count: 1 }
+  diff = retargeted_link.lines().filter(line => not line.starts_with("index ")).join("\n")
+  expect read_diff(diff) == [:edited("z.c", [rewrite])]
 }

@@ -1,7 +1,7 @@
 // A diff says that a submodule changed, but not what changed inside it.
 
-import coverage { Change, Position, Report, compare, read_diff }
-import ./helpers { rows_under, run_of }
+import coverage { Change, FileChange, Move, Position, Report, compare, read_diff }
+import ./helpers { categories_of, rows_under, run_of }
 import ./samples { dirty_submodule, updated_submodule }
 
 fn update() -> Change {
@@ -63,4 +63,46 @@ test "a plain file can give way to a folder" {
   change = Change.new([:deleted("lib"), :added("lib/z.c")])
   after = [run_of([("t.c", "1"), ("lib/z.c", "1")])]
   expect compare(change, [run_of([("t.c", "1")])], after, ["lib"]).verdict() == :clean
+}
+
+test "the files in a moved submodule have missing reports" {
+  before = [run_of([("t.c", "1"), ("lib/z.c", "10")])]
+  after = [run_of([("t.c", "1"), ("ext/z.c", "10")])]
+  report = compare(Change.new([:renamed("lib", "ext", [])]), before, after, ["lib", "ext"])
+  expect report.verdict() == :inconclusive
+  expect report.untested_additions().is_empty() and report.indirect_losses().is_empty()
+  expect report.missing_reports.map(missing => (missing.side, missing.path))
+    == [(:before, "ext/z.c"), (:after, "lib/z.c")]
+}
+
+test "the files in an added submodule have missing reports" {
+  after = [run_of([("t.c", "1"), ("lib/z.c", "10")])]
+  report = compare(Change.new([:added("lib")]), [run_of([("t.c", "1")])], after, ["lib"])
+  expect report.verdict() == :inconclusive
+  expect report.missing_reports.map(missing => (missing.side, missing.path))
+    == [(:before, "lib/z.c")]
+  expect categories_of(report.lines) == [:unknown_to_covered, :unknown, :still_covered]
+  expect report.lines.net_change() == 1
+}
+
+test "a file in an updated submodule is followed if the change names it too" {
+  change = Change.new([:edited("lib", []), :edited("lib/a.c", [])])
+  before = [run_of([("t.c", "1"), ("lib/a.c", "1"), ("lib/b.c", "1")])]
+  after = [run_of([("t.c", "1"), ("lib/a.c", "0"), ("lib/b.c", "0")])]
+  report = compare(change, before, after, ["lib"])
+  expect rows_under(report.summary(), "Indirect losses") == ["lib/a.c:1"]
+  expect rows_under(report.summary(), "Untested additions") == ["lib/b.c:1"]
+  expect report.lines.net_change() == -2
+}
+
+test "code can only be moved out of an updated submodule if its file is named" {
+  var files: List<FileChange> = [:edited("lib", []), :added("n.c")]
+  from = Position { path: "lib/z.c", line: 1 }
+  move = Move { from, to: Position { path: "n.c", line: 1 }, count: 2 }
+  expect Change.new(files, [move]) fails :line_not_free(:before, at) and at == from
+
+  files.push(:deleted("lib/z.c"))
+  before = [run_of([("t.c", "1"), ("lib/z.c", "10")])]
+  after = [run_of([("t.c", "1"), ("n.c", "10")])]
+  expect compare(Change.new(files, [move]), before, after, ["lib"]).verdict() == :clean
 }

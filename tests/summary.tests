@@ -1,5 +1,5 @@
 import coverage { Change, Hunk, Move, Position, Run, compare }
-import ./helpers { run_of, runs_of_a }
+import ./helpers { rows_under, run_of, runs_of_a }
 
 test "a summary lists each kind of finding, and explains the total" {
   // Four lines are added at the top, and line 5 of the old ones turns flaky.
@@ -96,4 +96,11 @@ test "a file's name can't make its untested lines look set aside" {
   summary = compare(Change.new([:added(path)]), runs_of_a(["1"]), after).summary()
   expect summary.lines()[2..5]
     == ["Untested additions", `  ok.c:1\x0a\x0aSet aside as flaky\x0a  pay.c:1-3`, ""]
+}
+
+test "a path's backslashes are only escaped if it has a character that's unsafe to print" {
+  (path, row) = each(("a\\b\t.c", `a\x5cb\x09.c:1`), (`a\b.c`, `a\b.c:1`))
+  after = [run_of([("t.c", "1"), (path, "0")])]
+  summary = compare(Change.new([:added(path)]), [run_of([("t.c", "1")])], after).summary()
+  expect rows_under(summary, "Untested additions") == [row]
 }
