@@ -132,7 +132,7 @@ The package takes your diff and your reports at their word.
 - The files in a submodule or a folder's link that's added, removed or moved have missing reports, since they count as untouched and only one side has them. Unless you leave them out, the change is `:inconclusive` at best, and their untested code isn't listed.
 
 ## What's proved
-These hold for lines and for branches. Most are stated in proved.stet, and src/diff_rules.stet defines what hunks and moves mean.
+These hold for lines and for branches. Most are stated in laws/, and src/diff_rules.stet defines what hunks and moves mean.
 
 The proofs take your input at its word. "Untouched" means that the change doesn't say otherwise, and "the same branch" means the same number on the same line.
 
