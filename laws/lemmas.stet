@@ -99,41 +99,85 @@ proof fn dead_ends_have_one_side(
   }
 }
 
-proof fn origin_is_left_out(
+// What's compared once the patterns have left their paths out.
+data Remainder { change: Change, before: List<Run>, after: List<Run> }
+
+// This makes no call that `compare` doesn't, so it's known to return whenever `compare` does.
+fn remainder_of(change: Change, before: [Run], after: [Run], patterns: [Str]) -> Remainder {
+  if patterns.is_empty() { return Remainder { change, before, after } }
+  left_out = left_out_paths(change, before, after, patterns)
+  if left_out.is_empty() { return Remainder { change, before, after } }
+
+  paths = Set.of(left_out)
+  Remainder {
+    change: change_without(change, paths),
+    before: runs_without(before, paths),
+    after: runs_without(after, paths),
+  }
+}
+
+// This lets a law about patterns be proved from one that takes none.
+proof fn remainder_gives_the_report(change: Change, before: [Run], after: [Run], patterns: [Str]) {
+  claim if compare(change, before, after, patterns) returns _ {
+    remainder_of(change, before, after, patterns) returns _
+  }
+
+  claim if compare(change, before, after, patterns) returns report
+      and remainder_of(change, before, after, patterns) returns rest {
+    compare(rest.change, rest.before, rest.after) returns usual
+      and identical(usual.lines, report.lines)
+      and identical(usual.branches, report.branches)
+      and identical(usual.missing_reports, report.missing_reports)
+  }
+
+  if patterns.is_empty() { return }
+  if left_out_paths(change, before, after, patterns).is_empty() {
+    unmatched_patterns_change_nothing(change, before, after, patterns)
+  } else {
+    the_rest_is_compared_as_usual(change, before, after, patterns)
+  }
+}
+
+proof fn no_matched_path_remains(change: Change, before: [Run], after: [Run], patterns: [Str]) {
+  claim if remainder_of(change, before, after, patterns) returns rest {
+    every path: Text {
+      if is_heard_of(path, rest.change, rest.before, rest.after) { not is_matched(path, patterns) }
+    }
+  }
+}
+
+// Code in any other file keeps its coverage, and goes where it did unless that's left out.
+proof fn other_code_remains(
   change: Change,
   before: [Run],
   after: [Run],
   patterns: [Str],
+  side: Side,
   point: Point,
 ) {
   require not is_matched(point.path, patterns)
 
-  claim if change.old_position(point.path, point.line) is some(was)
-      and is_matched(was.path, patterns) {
-    left_out_paths(change, before, after, patterns).has(was.path)
-      and Set.of(left_out_paths(change, before, after, patterns)).has(was.path)
+  claim if remainder_of(change, before, after, patterns) returns rest {
+    (if always_ran(point, before) { always_ran(point, rest.before) })
+      and if never_ran(point, after) { never_ran(point, rest.after) }
   }
 
-  prove if change.old_position(point.path, point.line) is some(was) {
-    was.path == point.path or change.paths(:before).has(was.path)
+  claim if remainder_of(change, before, after, patterns) returns rest {
+    if carried(point, side, change) is some(there) and not is_matched(there.path, patterns) {
+      carried(point, side, rest.change) == there
+    } else {
+      carried(point, side, rest.change) is none
+    }
   }
-}
 
-proof fn addition_is_in_report(
-  change: Change,
-  before: [Run],
-  after: [Run],
-  report: Report,
-  point: Point,
-) {
-  require is_untested_addition(change, after, point)
-  require compare(change, before, after) returns usual
-    and identical(usual.lines, report.lines)
-    and identical(usual.branches, report.branches)
+  paths = Set.of(left_out_paths(change, before, after, patterns))
+  other_coverage_is_kept(before, paths, point)
+  other_coverage_is_kept(after, paths, point)
 
-  claim any entry in report.untested_additions() { entry.point() == point }
-
-  untested_additions_are_exact(change, before, after, point)
+  // Code only goes to a path that the change names, so that path is left out if it's matched.
+  prove if carried(point, side, change) is some(there) {
+    there.path == point.path or change.paths(side.other()).has(there.path)
+  }
 }
 
 proof fn other_coverage_is_kept(runs: [Run], paths: Set<Text>, point: Point) {

@@ -80,23 +80,11 @@ pub proof fn a_left_out_file_gives_nothing(
     every missing in report.missing_reports { not is_matched(missing.path, patterns) }
   }
 
-  left_out = left_out_paths(change, before, after, patterns)
-  if left_out.is_empty() {
-    unmatched_patterns_change_nothing(change, before, after, patterns)
-    no_path_is_made_up(change, before, after, side, measure)
-    return
+  remainder_gives_the_report(change, before, after, patterns)
+  if remainder_of(change, before, after, patterns) returns rest {
+    no_matched_path_remains(change, before, after, patterns)
+    no_path_is_made_up(rest.change, rest.before, rest.after, side, measure)
   }
-
-  paths = Set.of(left_out)
-  rest = change_without(change, paths)
-  earlier = runs_without(before, paths)
-  later = runs_without(after, paths)
-  prove every path: Text {
-    if is_heard_of(path, rest, earlier, later) { not is_matched(path, patterns) }
-  }
-
-  the_rest_is_compared_as_usual(change, before, after, patterns)
-  no_path_is_made_up(rest, earlier, later, side, measure)
 }
 
 // No pattern hides new untested code in a file that it doesn't match, even if that code was brought
@@ -117,28 +105,11 @@ pub proof fn patterns_hide_no_other_addition(
     any entry in report.untested_additions() { entry.point() == point }
   }
 
-  if compare(change, before, after, patterns) returns report {
-    left_out = left_out_paths(change, before, after, patterns)
-    paths = Set.of(left_out)
-    origin_is_left_out(change, before, after, patterns, point)
-    if left_out.is_empty() {
-      unmatched_patterns_change_nothing(change, before, after, patterns)
-      addition_is_in_report(change, before, after, report, point)
-    } else {
-      the_rest_is_compared_as_usual(change, before, after, patterns)
-      prove not paths.has(point.path)
-      other_coverage_is_kept(after, paths, point)
-      rest = change_without(change, paths)
-      earlier = runs_without(before, paths)
-      later = runs_without(after, paths)
-      prove is_untested_addition(rest, later, point)
-      prove compare(rest, earlier, later) succeeds
-      if compare(rest, earlier, later) returns usual {
-        prove identical(usual.lines, report.lines) and identical(usual.branches, report.branches)
-        addition_is_in_report(rest, earlier, later, report, point)
-        prove any entry in report.untested_additions() { entry.point() == point }
-      }
-    }
+  remainder_gives_the_report(change, before, after, patterns)
+  if remainder_of(change, before, after, patterns) returns rest {
+    other_code_remains(change, before, after, patterns, :after, point)
+    prove is_untested_addition(rest.change, rest.after, point)
+    untested_additions_are_exact(rest.change, rest.before, rest.after, point)
   }
 }
 
@@ -158,25 +129,11 @@ pub proof fn patterns_hide_no_other_loss(
     any entry in report.indirect_losses() { entry.after?.point == now }
   }
 
-  left_out = left_out_paths(change, before, after, patterns)
-  if left_out.is_empty() {
-    // The report is the one with no patterns.
-    unmatched_patterns_change_nothing(change, before, after, patterns)
-
-    // That one has every loss.
-    every_loss_is_reported(change, before, after, was, now)
-    return
+  remainder_gives_the_report(change, before, after, patterns)
+  if remainder_of(change, before, after, patterns) returns rest {
+    other_code_remains(change, before, after, patterns, :before, was)
+    other_code_remains(change, before, after, patterns, :after, now)
+    prove is_loss(rest.change, rest.before, rest.after, was, now)
+    every_loss_is_reported(rest.change, rest.before, rest.after, was, now)
   }
-
-  paths = Set.of(left_out)
-  the_rest_is_compared_as_usual(change, before, after, patterns)
-  other_coverage_is_kept(before, paths, was)
-  other_coverage_is_kept(after, paths, now)
-  every_loss_is_reported(
-    change_without(change, paths),
-    runs_without(before, paths),
-    runs_without(after, paths),
-    was,
-    now,
-  )
 }

@@ -27,29 +27,17 @@ pub proof fn replaced_code_is_never_untouched(
       if is_replaced(files, path) { leads_nowhere(change, path) }
     }
 
-    left_out = left_out_paths(change, before, after, patterns)
-    if left_out.is_empty() {
-      dead_ends_have_one_side(change, before, after, side, measure)
-      return
-    }
-
-    // Leaving paths out gives no line a position, so the same holds of what remains.
-    paths = Set.of(left_out)
-    rest = change_without(change, paths)
-    prove every path: Text {
-      if is_replaced(files, path) and not is_matched(path, patterns) { leads_nowhere(rest, path) }
-    }
-
-    a_left_out_file_gives_nothing(change, before, after, patterns, side, measure)
-    the_rest_is_compared_as_usual(change, before, after, patterns)
-    earlier = runs_without(before, paths)
-    later = runs_without(after, paths)
-    dead_ends_have_one_side(rest, earlier, later, side, measure)
-    if compare(change, before, after, patterns) returns report {
-      prove compare(rest, earlier, later) succeeds
-      if compare(rest, earlier, later) returns usual {
-        prove identical(usual.lines, report.lines) and identical(usual.branches, report.branches)
+    remainder_gives_the_report(change, before, after, patterns)
+    if remainder_of(change, before, after, patterns) returns rest {
+      // Leaving paths out gives no line a position, so the same holds of what remains.
+      prove every path: Text {
+        if is_replaced(files, path) and not is_matched(path, patterns) {
+          leads_nowhere(rest.change, path)
+        }
       }
+
+      a_left_out_file_gives_nothing(change, before, after, patterns, side, measure)
+      dead_ends_have_one_side(rest.change, rest.before, rest.after, side, measure)
     }
   }
 }
