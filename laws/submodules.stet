@@ -1,4 +1,5 @@
-// What becomes of the files in an updated submodule, which a diff doesn't name.
+// What becomes of the files in an updated submodule, which a diff doesn't name. They're called
+// replaced, as `is_replaced` defines in src/diff_rules.stet.
 
 part of proved
 

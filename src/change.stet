@@ -68,9 +68,9 @@ type SideMap { paths: Set<Text>, index: BlockIndex }
 pub type Change {
   before: SideMap,
   after: SideMap,
-  // The paths that were named on both sides. Any of them may be a submodule or a link to a folder,
-  // so a file inside one counts as deleted and then added, unless it's named itself.
-  replaced: Folders,
+  // Most of these are edited files, but a diff names a submodule or a link to a folder in the same
+  // way. An unnamed file inside one is replaced, which is to say deleted and then added.
+  named_on_both_sides: Folders,
 }
   claim leads_to(@before, @after) and leads_to(@after, @before)
 
@@ -98,8 +98,8 @@ fn Change.of_blocks(files: [FileChange], blocks: [Block]) -> Change fails BadCha
 
   before = SideMap.new(:before, files, blocks)
   after = SideMap.new(:after, files, blocks.map(block => block.flipped()))
-  replaced = Folders.new(before.paths.intersection(after.paths))
-  Change { before, after, replaced }
+  named_on_both_sides = Folders.new(before.paths.intersection(after.paths))
+  Change { before, after, named_on_both_sides }
 }
 
 fn kept_blocks(files: [FileChange]) -> List<Block> fails BadChange {
@@ -195,7 +195,7 @@ pub fn change_without(change: Change, paths: Set<Text>) -> Change {
   Change {
     before: change.before.without(paths),
     after: change.after.without(paths),
-    replaced: change.replaced,
+    named_on_both_sides: change.named_on_both_sides,
   }
 }
 
@@ -217,7 +217,7 @@ pub fn Change.old_position(self, path: Str, line: Int) -> Position? {
 internal fn Change.counterpart(self, side: Side, path: Str, line: Int) -> Position? {
   if line < 1 { return none }
   if not @names(path) {
-    return if @replaced.enclose(path) { none } else { Position { path, line } }
+    return if @named_on_both_sides.enclose(path) { none } else { Position { path, line } }
   }
 
   block = try @map(side).index.find(path, line)

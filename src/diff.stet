@@ -22,20 +22,20 @@ pub fn files_in(text: [u8]) -> List<FileChange> fails BadDiff {
 type Kind = added | deleted | edited | new_mode | renamed | copied
 
 // What a file's headers say. The paths are the same unless it's renamed or copied.
-//
-// A binary file is replaced, and so is a link with a new target, whose hunk says nothing of the
-// code behind it. Their lines can't be followed, so all the old ones go and all the new ones are
-// added.
-data Headers { kind: Kind, old_path: Text, new_path: Text, is_replaced: Bool = false }
+data Headers { kind: Kind, old_path: Text, new_path: Text }
 
-fn Headers.changes(self, take hunks: List<Hunk>) -> List<FileChange> {
-  match @kind {
-    :added | :copied => [:added(@new_path)]
-    :deleted => [:deleted(@old_path)]
-    :edited | :new_mode | :renamed if @is_replaced => [:deleted(@old_path), :added(@new_path)]
-    :new_mode if hunks.is_empty() => []
-    :edited | :new_mode => [:edited(@new_path, hunks)]
-    :renamed => [:renamed(@old_path, @new_path, hunks)]
+// What a diff shows of a file's lines. They're hidden in a binary file, and in a link, whose hunk
+// only names its target. Hidden lines can't be followed, so the file is deleted and then added.
+type Contents = shown(List<Hunk>) | hidden
+
+fn Headers.changes(self, take contents: Contents) -> List<FileChange> {
+  match take (@kind, contents) {
+    (:added | :copied, _) => [:added(@new_path)]
+    (:deleted, _) => [:deleted(@old_path)]
+    (:edited | :new_mode | :renamed, :hidden) => [:deleted(@old_path), :added(@new_path)]
+    (:new_mode, :shown([])) => []
+    (:edited | :new_mode, :shown(hunks)) => [:edited(@new_path, hunks)]
+    (:renamed, :shown(hunks)) => [:renamed(@old_path, @new_path, hunks)]
   }
 }
 
@@ -66,15 +66,10 @@ fn read_file(edit diff: DiffLines) -> List<FileChange> fails DiffProblem {
     }
   }
 
-  var headers = read_headers(edit diff)
-  headers.is_replaced = read_index(edit diff) == link_mode
-  if headers.kind != :edited and diff.are_between_files() { return headers.changes([]) }
-  if skip_binary(edit diff, headers) { return Headers { ..headers, is_replaced: true }.changes([]) }
-
-  check_label(diff.next_field("--- "), headers.label(:before))
-  check_label(diff.next_field("+++ "), headers.label(:after))
-  prove are_headers(diff.all, start, diff.taken)
-  headers.changes(read_hunks(edit diff, headers.kind.absent_side()))
+  headers = read_headers(edit diff)
+  is_link = read_index(edit diff) == link_mode
+  contents = read_contents(edit diff, headers)
+  headers.changes(if is_link { :hidden } else { contents })
 }
 
 fn read_headers(edit diff: DiffLines) -> Headers fails DiffProblem {
@@ -132,6 +127,15 @@ fn read_index(edit diff: DiffLines) -> Int? fails DiffProblem {
   field = diff.next_field("index ")
   if not is_index(field) { fail :unexpected_line }
   (try field.cut(' ').1).parse_digits(8)
+}
+
+fn read_contents(edit diff: DiffLines, headers: Headers) -> Contents fails DiffProblem {
+  if headers.kind != :edited and diff.are_between_files() { return :shown([]) }
+  if skip_binary(edit diff, headers) { return :hidden }
+
+  check_label(diff.next_field("--- "), headers.label(:before))
+  check_label(diff.next_field("+++ "), headers.label(:after))
+  :shown(read_hunks(edit diff, headers.kind.absent_side()))
 }
 
 // Takes the lines that stand for a binary file's contents, and returns whether there were any.

@@ -9,7 +9,7 @@ import ./diff_rules {
   lines_up,
 }
 
-// Lines that an edit replaced, as the four numbers of a header from `git diff -U0`, which is
+// Lines that an edit rewrote, as the four numbers of a header from `git diff -U0`, which is
 // `@@ -old_start,old_count +new_start,new_count @@`. As there, a range whose count is 0 starts at
 // the line before the gap, or at 0 for the top of the file.
 pub data Hunk { old_start: Int, old_count: Int, new_start: Int, new_count: Int }
@@ -36,18 +36,18 @@ fn span_of(start: Int, count: Int) -> Span? {
   if first == 0 { none } else { Span { first, end: first + count } }
 }
 
-type Replacement { hunk: Hunk, removed: Span, added: Span }
+type Rewrite { hunk: Hunk, removed: Span, added: Span }
   claim is_in_range(@hunk, :before) and is_in_range(@hunk, :after)
   claim @removed.first == first_of(@hunk, :before) and @removed.end == end_of(@hunk, :before)
   claim @added.first == first_of(@hunk, :after) and @added.end == end_of(@hunk, :after)
 
-fn Hunk.replacement(self) -> Replacement fails BadHunk {
+fn Hunk.rewrite(self) -> Rewrite fails BadHunk {
   claim succeeds == (is_in_range(self, :before) and is_in_range(self, :after))
   claim if succeeds { result.hunk == self }
 
   removed = span_of(@old_start, @old_count) else fail BadHunk { hunk: self }
   added = span_of(@new_start, @new_count) else fail BadHunk { hunk: self }
-  Replacement { hunk: self, removed, added }
+  Rewrite { hunk: self, removed, added }
 }
 
 // Nobody says how long a file is, so the block after its last hunk is as long as any file.
@@ -65,18 +65,17 @@ pub fn untouched_blocks(old_path: Str, new_path: Str, hunks: [Hunk]) -> List<Blo
   blocks_between(old_path, new_path, sorted)
 }
 
-fn in_order(hunks: [Hunk]) -> List<Replacement> fails BadHunk {
+fn in_order(hunks: [Hunk]) -> List<Rewrite> fails BadHunk {
   claim succeeds == are_in_range(hunks)
   claim if succeeds { is_permutation(result.map(each => each.hunk), hunks) }
   claim if succeeds { is_sorted(result.map(each => each.hunk)) }
 
-  replacements = hunks.map(hunk => hunk.replacement())
-  prove replacements.map(each => each.hunk) == hunks
-  replacements.sorted_by(each => (each.removed, each.added))
+  rewrites = hunks.map(hunk => hunk.rewrite())
+  prove rewrites.map(each => each.hunk) == hunks
+  rewrites.sorted_by(each => (each.removed, each.added))
 }
 
-fn blocks_between(old_path: Str, new_path: Str, sorted: [Replacement]) -> List<Block>
-    fails BadHunk {
+fn blocks_between(old_path: Str, new_path: Str, sorted: [Rewrite]) -> List<Block> fails BadHunk {
   spec hunks = sorted.map(each => each.hunk)
 
   claim succeeds == is_chain(hunks)

@@ -64,7 +64,8 @@ spec fn seen_from(block: Block, side: Side) -> Block {
 
 spec fn Change.is_made_of(self, files: [FileChange], blocks: [Block]) -> Bool {
   (every path: Text {
-    @replaced.paths.has(path) == (is_named(files, :before, path) and is_named(files, :after, path))
+    @named_on_both_sides.paths.has(path)
+      == (is_named(files, :before, path) and is_named(files, :after, path))
   })
     and every side: Side {
       have_distinct_paths(files, side)
