@@ -22,6 +22,7 @@ import ./src/pairing
 import ./src/patterns { is_heard_of, is_matched, left_out_paths }
 import ./src/report
 import ./src/runs { runs_without }
+import ./src/points
 
 // The edit.
 pub type Change = changes.Change
@@ -33,8 +34,8 @@ pub type Side = changes.Side
 
 // The counts.
 pub type Run = runs.Run
-pub type Point = runs.Point
-pub type Measure = runs.Measure
+pub type Point = points.Point
+pub type Measure = points.Measure
 
 // The answer.
 pub type Report = report.Report

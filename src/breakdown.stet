@@ -3,7 +3,8 @@
 import ./categories { Category }
 import ./change { Change, Side }
 import ./pairing { Entry, covered_count, describes, pair_up }
-import ./runs { Coverage, Measure, Run, listed_points }
+import ./points { Measure }
+import ./runs { Coverage, Run, listed_points }
 
 // There's one entry for each line, or each branch, that some run lists. They're in order of where
 // they are now, or for removed code, where it was.

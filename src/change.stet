@@ -11,7 +11,7 @@ import ./diff_rules {
 import ./folders { Folders }
 import ./hunks { Hunk, is_untouched, reaches, spans, top_of, untouched_blocks }
 import ./paths { printable }
-import ./runs { LineNumber }
+import ./points { LineNumber }
 
 pub type Side = before | after
 

@@ -2,7 +2,7 @@
 
 import ./lcov_paths { Origin }
 import ./lines { lines_of }
-import ./runs { Count, LineNumber }
+import ./points { Count, LineNumber }
 
 pub table ReportProblem | words: Str {
   unknown_line          | "this is no line of an LCOV report"

@@ -2,7 +2,8 @@
 
 import ./change { Change, Side }
 import ./paths { printable }
-import ./runs { Measure, Run, reported_paths }
+import ./points { Measure }
+import ./runs { Run, reported_paths }
 
 // What a run can lack of a file. It lacks the lines, or the branches, if it reports on the file and
 // lists none of them, while another run on its side lists some.

@@ -4,7 +4,8 @@ part proofs/pairing
 
 import ./categories { Category, categorize }
 import ./change { Change, Side }
-import ./runs { Coverage, Measure, Point, Run, always_ran, coverage_of, is_listed, listed_points }
+import ./points { Measure, Point }
+import ./runs { Coverage, Run, always_ran, coverage_of, is_listed, listed_points }
 
 // Where a line or a branch is on one side of a change, and how it's covered there.
 pub data State { point: Point, coverage: Coverage }

@@ -8,7 +8,8 @@ import ./change { Side }
 import ./missing { MissingReport }
 import ./pairing { Entry }
 import ./paths { printable }
-import ./runs { Coverage, Measure, Point }
+import ./points { Measure, Point }
+import ./runs { Coverage }
 
 pub data Report {
   lines: Breakdown,

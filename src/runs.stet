@@ -1,26 +1,11 @@
 // The execution counts of test runs, and what several identical runs say together.
 
+part runs_lcov
+
 import ./lcov { BadReport, Record, records_in }
-import ./paths { printable }
 import ./lcov_paths { Origin }
-
-// A line, or one of the branches on it.
-pub data Point { path: Text, line: Int, branch: Int? = none }
-
-pub type Measure = lines | branches
-
-pub fn Point.measure(self) -> Measure {
-  // The claims about totals call this too, so they'd still hold if it swapped the two.
-  claim (result == :branches) == (@branch is not none)
-
-  if @branch is none { :lines } else { :branches }
-}
-
-// A file can't have more lines than the largest text has bytes.
-pub type LineNumber = Size where it >= 1
-
-// Whether a line of some file, or one of the branches on it, ran.
-pub data Count { line: LineNumber, branch: Int?, has_run: Bool }
+import ./paths { printable }
+import ./points { Count, LineNumber, Measure, Point }
 
 pub type BadCount = no_such_line(path: Text, line: Int) | negative(at: Point, count: Int)
 
@@ -50,19 +35,6 @@ fn FileReport.add(edit self, count: Count) {
   } else {
     @lines[count.line] = count.has_run or @lines.get(count.line) == true
   }
-}
-
-fn FileReport.add_all(edit self, counts: [Count]) {
-  claim every point: Point {
-    adds_up(
-      @ran(point),
-      (old self).ran(point),
-      has_count(counts, point, true),
-      has_count(counts, point, false),
-    )
-  }
-
-  for count in counts { @add(count) }
 }
 
 // The report of one run of the whole test suite. A file that it says nothing of has unknown
@@ -109,44 +81,6 @@ fn Run.add(edit self, point: Point, count: Int) fails BadCount {
   if count < 0 { fail :negative(point, count) }
   edit file = @files.get_or_insert(point.path, FileReport {})
   file.add(Count { line, branch: point.branch, has_run: count > 0 })
-}
-
-// Adds all the records of an LCOV report, or none if it's refused. Records for the same file add up
-// as shards do. `root` is the folder that was measured, and is taken off the paths inside it.
-// `folder` is where that is in the project, and then goes in front of each path that doesn't begin
-// with `/`. Each `./` and `name/../` is dropped.
-pub fn Run.add_lcov(edit self, text: [u8], root: Str = "", folder: Str = "") fails BadReport {
-  claim never panics
-  claim terminates
-
-  // A report is read whole, or it's refused and the run is left as it was.
-  claim if records_in(text, Origin.new(root, folder)) returns all {
-    succeeds and @has_gained(all, old self)
-  } else {
-    fails and identical(self, old self)
-  }
-
-  records = records_in(text, Origin.new(root, folder))
-  for record in records { @add_record(record) }
-}
-
-// The file is looked up just once, or a long path would be hashed again for each count.
-fn Run.add_record(edit self, record: Record) {
-  claim every path: Text {
-    @has_report(path) == (path == record.path or (old self).has_report(path))
-  }
-
-  claim every point: Point {
-    adds_up(
-      @ran(point),
-      (old self).ran(point),
-      lists(record, point, true),
-      lists(record, point, false),
-    )
-  }
-
-  edit file = @files.get_or_insert(record.path, FileReport {})
-  file.add_all(record.counts)
 }
 
 pub fn Run.has_report(self, path: Str) -> Bool { @files.has(path) }
@@ -289,36 +223,6 @@ spec fn Run.has_recorded(self, point: Point, count: Int, earlier: Run, is_accept
     and every path: Text {
       path == point.path or @has_report(path) == earlier.has_report(path)
     }
-}
-
-// The run has just what it had before and what the records list.
-spec fn Run.has_gained(self, records: [Record], earlier: Run) -> Bool {
-  (every path: Text {
-    @has_report(path) == (earlier.has_report(path) or any record in records { record.path == path })
-  })
-    and every point: Point {
-      adds_up(
-        @ran(point),
-        earlier.ran(point),
-        any record in records { lists(record, point, true) },
-        any record in records { lists(record, point, false) },
-      )
-    }
-}
-
-// What adding counts one by one comes to, given whether any was above 0 and whether any was 0.
-spec fn adds_up(now: Bool?, was: Bool?, has_hit: Bool, has_zero: Bool) -> Bool {
-  if has_hit or has_zero { now == some(has_hit or was == true) } else { now == was }
-}
-
-spec fn lists(record: Record, point: Point, has_run: Bool) -> Bool {
-  record.path == point.path and has_count(record.counts, point, has_run)
-}
-
-spec fn has_count(counts: [Count], point: Point, has_run: Bool) -> Bool {
-  any count in counts {
-    count.line == point.line and count.branch == point.branch and count.has_run == has_run
-  }
 }
 
 // The run says nothing of `paths`, and the same as the whole one of every other file.
