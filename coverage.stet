@@ -13,6 +13,7 @@ import ./src/blocks
 import ./src/breakdown { break_down }
 import ./src/categories
 import ./src/change as changes { change_without }
+import ./src/consensus { are_empty, runs_without, says_nothing }
 import ./src/diff
 import ./src/diff_lines
 import ./src/hunks
@@ -21,7 +22,7 @@ import ./src/missing { is_stale, lists_the_missing, missing_reports }
 import ./src/pairing
 import ./src/patterns { is_heard_of, is_matched, left_out_paths }
 import ./src/report
-import ./src/runs { runs_without }
+import ./src/runs
 import ./src/points
 
 // The edit.
@@ -44,7 +45,7 @@ pub type Breakdown = breakdown.Breakdown
 pub type Category = categories.Category
 pub type Entry = pairing.Entry
 pub type State = pairing.State
-pub type Coverage = runs.Coverage
+pub type Coverage = consensus.Coverage
 pub type MissingReport = missing.MissingReport
 pub type ReportPart = missing.ReportPart
 
@@ -142,7 +143,7 @@ fn compare_all(change: Change, before: [Run], after: [Run]) -> Report fails Stal
     lines: break_down(change, before, after, :lines),
     branches: break_down(change, before, after, :branches),
     missing_reports: missing_before + missing_after,
-    is_unmeasured: runs.are_empty(before) or runs.are_empty(after),
+    is_unmeasured: are_empty(before) or are_empty(after),
   }
 }
 
@@ -153,5 +154,5 @@ spec fn is_true_report(answer: Report, change: Change, before: [Run], after: [Ru
   })
     and lists_the_missing(answer.missing_reports, change, :before, before, after)
     and lists_the_missing(answer.missing_reports, change, :after, after, before)
-    and answer.is_unmeasured == (runs.says_nothing(before) or runs.says_nothing(after))
+    and answer.is_unmeasured == (says_nothing(before) or says_nothing(after))
 }

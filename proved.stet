@@ -10,13 +10,13 @@ import ./coverage {
   Category, Change, Entry, FileChange, Hunk, Measure, Move, Point, Report, Run, Side, compare,
 }
 import ./src/change as changes { change_without }
+import ./src/consensus {
+  always_ran, coverage_of, is_known, is_listed, is_reported, listed_points, never_ran, runs_without,
+  says_nothing, varies,
+}
 import ./src/diff_rules {
   Place, destination, is_consistent, is_in_move, is_line, is_named, is_replaced, opposite, place_of,
 }
 import ./src/missing { ReportPart, is_missing }
 import ./src/pairing { carried, carried_back, covered_count }
 import ./src/patterns as matching { is_heard_of, is_matched, left_out_paths, only_matching_matters }
-import ./src/runs as counts {
-  always_ran, coverage_of, is_known, is_listed, is_reported, listed_points, never_ran, runs_without,
-  says_nothing, varies,
-}

@@ -2,9 +2,10 @@
 
 import ./categories { Category }
 import ./change { Change, Side }
+import ./consensus { Coverage, listed_points }
 import ./pairing { Entry, covered_count, describes, pair_up }
 import ./points { Measure }
-import ./runs { Coverage, Run, listed_points }
+import ./runs { Run }
 
 // There's one entry for each line, or each branch, that some run lists. They're in order of where
 // they are now, or for removed code, where it was.

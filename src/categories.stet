@@ -1,6 +1,6 @@
 // Names what a change did to the coverage of one line or branch.
 
-import ./runs { Coverage }
+import ./consensus { Coverage }
 
 // `effect` is what each line or branch in the category adds to the number that are covered.
 pub table Category   | effect: Int | title: Str {

@@ -1,9 +1,10 @@
 // Checks which files the runs reported on, against those that they should have.
 
 import ./change { Change, Side }
+import ./consensus { omits, reported_paths }
 import ./paths { printable }
 import ./points { Measure }
-import ./runs { Run, reported_paths }
+import ./runs { Run }
 
 // What a run can lack of a file. It lacks the lines, or the branches, if it reports on the file and
 // lists none of them, while another run on its side lists some.
@@ -145,8 +146,8 @@ spec fn is_expected(change: Change, side: Side, path: Str, runs: [Run], other_ru
 spec fn lacks(run: Run, path: Str, part: ReportPart, runs: [Run]) -> Bool {
   match part {
     :whole_file => not run.has_report(path)
-    :lines => run.omits(path, :lines, runs)
-    :branches => run.omits(path, :branches, runs)
+    :lines => omits(run, path, :lines, runs)
+    :branches => omits(run, path, :branches, runs)
   }
 }
 

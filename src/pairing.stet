@@ -4,8 +4,9 @@ part proofs/pairing
 
 import ./categories { Category, categorize }
 import ./change { Change, Side }
+import ./consensus { Coverage, always_ran, coverage_of, is_listed, listed_points }
 import ./points { Measure, Point }
-import ./runs { Coverage, Run, always_ran, coverage_of, is_listed, listed_points }
+import ./runs { Run }
 
 // Where a line or a branch is on one side of a change, and how it's covered there.
 pub data State { point: Point, coverage: Coverage }

@@ -1,7 +1,8 @@
 // Finds the files that a caller's patterns leave out of a comparison.
 
 import ./change { Change }
-import ./runs { Run, reported_paths }
+import ./consensus { reported_paths }
+import ./runs { Run }
 
 // Returns the paths that match a pattern, among those that the change names or a run reports on.
 pub fn left_out_paths(change: Change, before: [Run], after: [Run], patterns: [Str]) -> List<Text> {

@@ -5,11 +5,11 @@ part summary
 import ./breakdown { Breakdown }
 import ./categories { Category }
 import ./change { Side }
+import ./consensus { Coverage }
 import ./missing { MissingReport }
 import ./pairing { Entry }
 import ./paths { printable }
 import ./points { Measure, Point }
-import ./runs { Coverage }
 
 pub data Report {
   lines: Breakdown,

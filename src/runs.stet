@@ -1,4 +1,4 @@
-// The execution counts of test runs, and what several identical runs say together.
+// Stores the execution counts of one test run.
 
 part runs_lcov
 
@@ -106,51 +106,26 @@ pub fn Run.has_counts(self, path: Str, measure: Measure) -> Bool {
   if measure is :lines { not file.lines.is_empty() } else { not file.branches.is_empty() }
 }
 
-// Returns the files that at least one of the runs reported on.
-pub fn reported_paths(runs: [Run]) -> Set<Text> {
-  claim every path: Text {
-    result.has(path) == any run in runs { run.has_report(path) }
-  }
+// Returns the files that the run reported on.
+internal fn Run.paths(self) -> List<Text> {
+  claim every path: Text { result.has(path) == @has_report(path) }
 
-  var paths = Set<Text>()
-  for run in runs { paths.extend(run.files.keys()) }
-
-  paths
+  @files.keys()
 }
 
-// Returns the runs as though they hadn't reported on some files.
-pub fn runs_without(runs: [Run], paths: Set<Text>) -> List<Run> {
-  claim result.size == runs.size
-  claim every at, run in result { run.is_rest_of(runs[at], paths) }
+internal fn Run.is_empty(self) -> Bool {
+  claim result == every path: Text { not @has_report(path) }
 
-  runs.map(run => run.without(paths))
+  @files.is_empty()
 }
 
-fn Run.without(self, paths: Set<Text>) -> Run {
+internal fn Run.without(self, paths: Set<Text>) -> Run {
   claim result.is_rest_of(self, paths)
 
   Run { files: @files.filter((path, _) => not paths.has(path)) }
 }
 
-// Whether none of the runs reported on any file.
-pub fn are_empty(runs: [Run]) -> Bool {
-  claim result == says_nothing(runs)
-
-  runs.all(run => run.files.is_empty())
-}
-
-// Returns the lines, or the branches, that at least one of the runs lists.
-pub fn listed_points(runs: [Run], measure: Measure) -> Set<Point> {
-  claim every point: Point {
-    result.has(point) == (point.measure() == measure and is_listed(point, runs))
-  }
-
-  var points = Set<Point>()
-  for run in runs { run.add_points_to(edit points, measure) }
-  points
-}
-
-fn Run.add_points_to(self, edit points: Set<Point>, measure: Measure) {
+internal fn Run.add_points_to(self, edit points: Set<Point>, measure: Measure) {
   claim every point: Point {
     points.has(point)
       == ((old points).has(point) or (point.measure() == measure and @ran(point) is not none))
@@ -181,34 +156,6 @@ fn add_file_points(edit points: Set<Point>, path: Str, file: FileReport, measure
   }
 }
 
-// What the runs on one side of a change say of a line or a branch.
-pub type Coverage =
-  | covered   // Every run covered it.
-  | untested  // It's code, and no run covered it.
-  | flaky     // Some runs covered it and some didn't.
-  | unknown   // There are no runs, or one of them lacks its file, or that file's lines or branches.
-  | not_code  // Every run reported on its file, and none lists it.
-
-pub fn coverage_of(point: Point, runs: [Run]) -> Coverage {
-  claim (result == :unknown) == not is_known(point, runs)
-  claim (result == :covered) == always_ran(point, runs)
-  claim (result == :untested) == never_ran(point, runs)
-  claim (result == :flaky) == (is_known(point, runs) and varies(point, runs))
-  claim (result == :not_code) == (is_known(point, runs) and not is_listed(point, runs))
-
-  if not are_complete(runs, point.path, point.measure()) { return :unknown }
-  if runs.all(run => run.ran(point) == true) { return :covered }
-  if runs.any(run => run.ran(point) == true) { return :flaky }
-  if runs.any(run => run.ran(point) == false) { :untested } else { :not_code }
-}
-
-// Whether every run reports on a file, and either all of them have counts of this kind or none has.
-fn are_complete(runs: [Run], path: Str, measure: Measure) -> Bool {
-  if runs.is_empty() { return false }
-  runs.all(run => run.has_counts(path, measure))
-    or runs.all(run => run.has_report(path) and not run.has_counts(path, measure))
-}
-
 // The claims are written in terms of these definitions.
 
 // A good count is recorded, and changes nothing else. A bad one is refused, and changes nothing.
@@ -233,42 +180,4 @@ pub spec fn Run.is_rest_of(self, whole: Run, paths: Set<Text>) -> Bool {
     and every point: Point {
       if paths.has(point.path) { @ran(point) is none } else { @ran(point) == whole.ran(point) }
     }
-}
-
-pub spec fn is_reported(path: Str, runs: [Run]) -> Bool {
-  runs.size > 0 and every run in runs { run.has_report(path) }
-}
-
-// The run reports on a file, but has none of the lines, or none of the branches, that another has.
-pub spec fn Run.omits(self, path: Str, measure: Measure, runs: [Run]) -> Bool {
-  @has_report(path)
-    and not @has_counts(path, measure)
-    and any other in runs { other.has_counts(path, measure) }
-}
-
-pub spec fn is_known(point: Point, runs: [Run]) -> Bool {
-  is_reported(point.path, runs)
-    and every run in runs { not run.omits(point.path, point.measure(), runs) }
-}
-
-pub spec fn says_nothing(runs: [Run]) -> Bool {
-  every run in runs {
-    every path: Text { not run.has_report(path) }
-  }
-}
-
-pub spec fn is_listed(point: Point, runs: [Run]) -> Bool {
-  any run in runs { run.ran(point) is not none }
-}
-
-pub spec fn always_ran(point: Point, runs: [Run]) -> Bool {
-  runs.size > 0 and every run in runs { run.ran(point) == true }
-}
-
-pub spec fn never_ran(point: Point, runs: [Run]) -> Bool {
-  is_known(point, runs) and is_listed(point, runs) and every run in runs { run.ran(point) != true }
-}
-
-pub spec fn varies(point: Point, runs: [Run]) -> Bool {
-  (any run in runs { run.ran(point) == true }) and any run in runs { run.ran(point) != true }
 }
