@@ -17,6 +17,7 @@ import ./src/consensus { are_empty, runs_without, says_nothing }
 import ./src/diff
 import ./src/diff_lines
 import ./src/hunks
+import ./src/lacking
 import ./src/lcov
 import ./src/missing { is_stale, lists_the_missing, missing_reports }
 import ./src/pairing
@@ -47,7 +48,7 @@ pub type Entry = pairing.Entry
 pub type State = pairing.State
 pub type Coverage = consensus.Coverage
 pub type MissingReport = missing.MissingReport
-pub type ReportPart = missing.ReportPart
+pub type ReportPart = lacking.ReportPart
 
 // The failures.
 pub type BadChange = changes.BadChange

@@ -17,6 +17,7 @@ import ./src/consensus {
 import ./src/diff_rules {
   Place, destination, is_consistent, is_in_move, is_line, is_named, is_replaced, opposite, place_of,
 }
-import ./src/missing { ReportPart, is_missing }
+import ./src/lacking { ReportPart }
+import ./src/missing { is_missing }
 import ./src/pairing { carried, carried_back, covered_count }
 import ./src/patterns as matching { is_heard_of, is_matched, left_out_paths, only_matching_matters }

@@ -1,5 +1,6 @@
 // What several identical runs say together.
 
+import ./lacking { any_run_lacks, omits }
 import ./points { Measure, Point }
 import ./runs { Run }
 
@@ -18,17 +19,10 @@ pub fn coverage_of(point: Point, runs: [Run]) -> Coverage {
   claim (result == :flaky) == (is_known(point, runs) and varies(point, runs))
   claim (result == :not_code) == (is_known(point, runs) and not is_listed(point, runs))
 
-  if not are_complete(runs, point.path, point.measure()) { return :unknown }
+  if runs.is_empty() or any_run_lacks(point.path, point.measure(), runs) { return :unknown }
   if runs.all(run => run.ran(point) == true) { return :covered }
   if runs.any(run => run.ran(point) == true) { return :flaky }
   if runs.any(run => run.ran(point) == false) { :untested } else { :not_code }
-}
-
-// Whether every run reports on a file, and either all of them have counts of this kind or none has.
-fn are_complete(runs: [Run], path: Str, measure: Measure) -> Bool {
-  if runs.is_empty() { return false }
-  runs.all(run => run.has_counts(path, measure))
-    or runs.all(run => run.has_report(path) and not run.has_counts(path, measure))
 }
 
 // Returns the files that at least one of the runs reported on.
@@ -73,13 +67,6 @@ pub fn listed_points(runs: [Run], measure: Measure) -> Set<Point> {
 
 pub spec fn is_reported(path: Str, runs: [Run]) -> Bool {
   runs.size > 0 and every run in runs { run.has_report(path) }
-}
-
-// The run reports on a file, but has none of the lines, or none of the branches, that another has.
-pub spec fn omits(run: Run, path: Str, measure: Measure, runs: [Run]) -> Bool {
-  run.has_report(path)
-    and not run.has_counts(path, measure)
-    and any other in runs { other.has_counts(path, measure) }
 }
 
 pub spec fn is_known(point: Point, runs: [Run]) -> Bool {

@@ -1,14 +1,10 @@
 // Checks which files the runs reported on, against those that they should have.
 
 import ./change { Change, Side }
-import ./consensus { omits, reported_paths }
+import ./consensus { reported_paths }
+import ./lacking { ReportPart, is_lacking, lacks, runs_lacking }
 import ./paths { printable }
-import ./points { Measure }
 import ./runs { Run }
-
-// What a run can lack of a file. It lacks the lines, or the branches, if it reports on the file and
-// lists none of them, while another run on its side lists some.
-pub type ReportPart = whole_file | lines | branches
 
 // Part or all of a file's coverage is unknown on one side. `runs` has the indexes of the runs that
 // lack that part, and is empty if that side has no runs at all.
@@ -104,24 +100,6 @@ fn missing_parts(side: Side, path: Str, runs: [Run]) -> List<MissingReport> {
     .filter(missing => not missing.runs.is_empty())
 }
 
-fn runs_lacking(path: Str, part: ReportPart, runs: [Run]) -> List<Size> {
-  claim every at: Size {
-    result.has(at) == (at < runs.size and lacks(runs[at], path, part, runs))
-  }
-
-  claim result.is_empty() == every run in runs { not lacks(run, path, part, runs) }
-
-  indexes = List.filled_by(runs.size, at => Size(at))
-  measure: Measure = match part {
-    :whole_file => return indexes.filter(at => not runs[at].has_report(path))
-    :lines => :lines
-    :branches => :branches
-  }
-
-  if not runs.any(run => run.has_counts(path, measure)) { return [] }
-  indexes.filter(at => runs[at].has_report(path) and not runs[at].has_counts(path, measure))
-}
-
 // The claims are written in terms of these definitions.
 
 spec fn is_mentioned(path: Str, runs: [Run]) -> Bool {
@@ -141,18 +119,6 @@ pub spec fn is_stale(change: Change, side: Side, path: Str, runs: [Run]) -> Bool
 spec fn is_expected(change: Change, side: Side, path: Str, runs: [Run], other_runs: [Run]) -> Bool {
   (change.paths(side).has(path) or is_mentioned(path, runs) or is_mentioned(path, other_runs))
     and not is_absent(change, side, path)
-}
-
-spec fn lacks(run: Run, path: Str, part: ReportPart, runs: [Run]) -> Bool {
-  match part {
-    :whole_file => not run.has_report(path)
-    :lines => omits(run, path, :lines, runs)
-    :branches => omits(run, path, :branches, runs)
-  }
-}
-
-spec fn is_lacking(path: Str, part: ReportPart, runs: [Run]) -> Bool {
-  (runs.size == 0 and part == :whole_file) or any run in runs { lacks(run, path, part, runs) }
 }
 
 pub spec fn is_missing(
