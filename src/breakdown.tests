@@ -1,20 +1,11 @@
 import ./hunks { Hunk }
-
-// A run of a.c. Each character is the count of a line, or a space if that line isn't code.
-fn run_of(counts: Str) -> Run {
-  var run = Run.new()
-  for at, count in counts.bytes {
-    if count != ' ' { run.add_line("a.c", at + 1, Int(count - '0')) }
-  }
-
-  run
-}
+import /tests/helpers { runs_of_a }
 
 // Lines 1 and 2 are rewritten as three, line 3 loses its tests, and line 4 turns flaky.
 fn sample() -> Breakdown {
   hunk = Hunk { old_start: 1, old_count: 2, new_start: 1, new_count: 3 }
-  before = [run_of("1135 0"), run_of("1144 0")]
-  after = [run_of("10000 2"), run_of("10007 1")]
+  before = runs_of_a(["1135 0", "1144 0"])
+  after = runs_of_a(["10000 2", "10007 1"])
   break_down(Change.new([:edited("a.c", [hunk])]), before, after, :lines)
 }
 

@@ -1,6 +1,4 @@
-fn hunk(old_start: Int, old_count: Int, new_start: Int, new_count: Int) -> Hunk {
-  Hunk { old_start, old_count, new_start, new_count }
-}
+import /tests/helpers { hunk }
 
 // Returns the old line, the new line and the size of each block.
 fn untouched(hunks: [Hunk]) -> List<(Int, Int, Int)> {

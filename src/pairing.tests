@@ -1,13 +1,7 @@
 import ./blocks { Position }
 import ./change { Move }
 import ./hunks { Hunk }
-
-// A run of a.c, with a count for each of its first lines.
-fn run_of(counts: [Int]) -> Run {
-  var run = Run.new()
-  for at, count in counts { run.add_line("a.c", at + 1, count) }
-  run
-}
+import /tests/helpers { run_of, runs_of_a }
 
 fn outline(entries: [Entry]) -> List<(Int?, Int?, Category)> {
   entries.map(entry => (entry.before?.point.line, entry.after?.point.line, entry.category))
@@ -21,7 +15,7 @@ const edits = [
 
 test "a line is compared with itself, and not with what now has its number" {
   change = Change.new([:edited("a.c", edits)])
-  expect outline(pair_up(change, [run_of([1, 0, 1])], [run_of([0, 0, 0])], :lines)) == [
+  expect outline(pair_up(change, runs_of_a(["101"]), runs_of_a(["000"]), :lines)) == [
     (1, none, :removed_covered),
     (2, 1, :still_untested),
     (3, 2, :lost),
@@ -37,13 +31,13 @@ test "a moved line keeps its history" {
   }
 
   change = Change.new([:edited("a.c", edits)], [move])
-  entries = pair_up(change, [run_of([1, 0, 1])], [run_of([0, 1, 0])], :lines)
+  entries = pair_up(change, runs_of_a(["101"]), runs_of_a(["010"]), :lines)
   expect outline(entries) == [(1, 3, :lost), (2, 1, :still_untested), (3, 2, :still_covered)]
   expect entries.map(entry => entry.is_moved) == [true, false, false]
 }
 
 test "a branch goes with its line, and can be lost while the line stays covered" {
-  var before = run_of([1, 1]), after = run_of([1])
+  var before = run_of([("a.c", "11")]), after = run_of([("a.c", "1")])
   for branch in 0..2 {
     before.add_branch("a.c", 2, branch, 1)
     after.add_branch("a.c", 1, branch, branch)
@@ -58,8 +52,8 @@ test "a branch goes with its line, and can be lost while the line stays covered"
 
 test "an untouched line that only one side lists is neither an addition nor a loss" {
   change = Change.new([])
-  expect outline(pair_up(change, [run_of([1])], [run_of([1, 0])], :lines))[1]
+  expect outline(pair_up(change, runs_of_a(["1"]), runs_of_a(["10"]), :lines))[1]
     == (2, 2, :included_untested)
-  expect outline(pair_up(change, [run_of([1, 1])], [run_of([1])], :lines))[1]
+  expect outline(pair_up(change, runs_of_a(["11"]), runs_of_a(["1"]), :lines))[1]
     == (2, 2, :excluded_covered)
 }

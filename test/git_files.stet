@@ -1,22 +1,11 @@
 // Changes files in every way in a real repository, under awkward names, and reads git's diff of it.
 
 import coverage { Change, FileChange, Hunk, read_diff }
-import exec
 import io
+import ./support/commands { run }
 
 // Each is the end of several files' paths.
 const names: List<Text> = [".c", " b/x and b/y ", "café \u{202e}", `"\`, "\t\r\n\u{1b} differ"]
-
-fn git(command: exec.Command, folder: Path) -> List<u8> {
-  settings: List<exec.EnvVar> = [
-    exec.EnvVar { name: "GIT_CONFIG_GLOBAL", value: "/dev/null" },
-    exec.EnvVar { name: "GIT_CONFIG_NOSYSTEM", value: "1" },
-  ]
-
-  ran = exec.run(command, exec.Start { folder, settings }, timeout: 30s)
-  if ran.code() != 0 { panic("git failed") }
-  ran.unchecked_output
-}
 
 fn within(folder: Path, path: Str) -> Path {
   folder.inside(path) else panic("the path is relative")
@@ -62,23 +51,23 @@ fn cases_for(number: Int, name: Str) -> List<Case> {
 }
 
 fn is_read_right(folder: Path, cases: [Case]) -> Bool {
-  _ = git("git init -q", folder)
+  _ = run("git init -q", folder)
   for case in cases {
     if case.was is some((path, contents)) { save(folder, path, contents) }
   }
 
-  _ = git("git add -A", folder)
-  _ = git("git -c user.name=test -c user.email=test commit -q -m before", folder)
-  _ = git("git rm -q -r .", folder)
+  _ = run("git add -A", folder)
+  _ = run("git -c user.name=test -c user.email=test commit -q -m before", folder)
+  _ = run("git rm -q -r .", folder)
   for case in cases {
     if case.now is some((path, contents)) { save(folder, path, contents) }
   }
 
-  _ = git("git add -A", folder)
+  _ = run("git add -A", folder)
   diffs = [
-    git("git diff --cached -C", folder),
-    git("git diff --cached -C -U0 --binary", folder),
-    git("git -c core.quotePath=false diff --cached -C --function-context", folder),
+    run("git diff --cached -C", folder),
+    run("git diff --cached -C -U0 --binary", folder),
+    run("git -c core.quotePath=false diff --cached -C --function-context", folder),
   ]
 
   expected = cases.flat_map(case => case.expected)

@@ -2,8 +2,8 @@
 // diff, a line may only be paired with one that a compiler would find the same.
 
 import coverage { Change, Position, read_diff }
-import exec
 import io
+import ./support/commands { run }
 
 table Kind       | inner_path: Str {
   file           | ""
@@ -15,17 +15,6 @@ table Kind       | inner_path: Str {
 
 // No line is the same as the one with its number in the other version.
 const versions: List<Text> = ["a();\nb();\nc();\n", "b();\nc();\nd();\n"]
-
-fn run(command: exec.Command, folder: Path) -> List<u8> {
-  settings: List<exec.EnvVar> = [
-    exec.EnvVar { name: "GIT_CONFIG_GLOBAL", value: "/dev/null" },
-    exec.EnvVar { name: "GIT_CONFIG_NOSYSTEM", value: "1" },
-  ]
-
-  ran = exec.run(command, exec.Start { folder, settings }, timeout: 30s)
-  if ran.code() != 0 { panic("a command failed") }
-  ran.unchecked_output
-}
 
 fn commit_all(folder: Path) {
   _ = run("git init -q", folder)

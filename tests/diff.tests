@@ -1,10 +1,7 @@
-import coverage { BadDiff, Change, DiffProblem, FileChange, Hunk, Position, read_diff }
+import coverage { BadDiff, Change, DiffProblem, FileChange, Position, read_diff }
+import ./helpers { hunk }
 import ./samples {
   binary_files, binary_patch, edit_with_context, edited_rename, file_to_link, no_hunks, two_edits,
-}
-
-fn hunk(old_start: Int, old_count: Int, new_start: Int, new_count: Int) -> Hunk {
-  Hunk { old_start, old_count, new_start, new_count }
 }
 
 fn files_of(text: [u8]) -> List<FileChange> { read_diff(concat([text, each("", "\n")])) }

@@ -1,16 +1,15 @@
 // Goes all the way from a diff and LCOV reports to a verdict.
 
-import coverage { Change, Report, Run, compare, read_diff }
-import ./helpers { lcov, rows_under }
+import coverage { Change, Report, compare, read_diff }
+import ./helpers { lcov, rows_under, run_from }
 import ./samples { edit_with_context }
 
 fn report_with(later: Str) -> Report {
   earlier = "SF:/ci/old/a.c | DA:2,1 | DA:4,1 | DA:6,3 | DA:7,1 | BRDA:6,0,0,2 | BRDA:6,0,1,1 | "
     + "end_of_record"
 
-  var before = Run.new(), after = Run.new()
-  before.add_lcov(lcov(earlier), root: "/ci/old")
-  after.add_lcov(lcov(later), root: "/ci/new")
+  before = run_from(lcov(earlier), root: "/ci/old")
+  after = run_from(lcov(later), root: "/ci/new")
   compare(Change.new(read_diff(edit_with_context)), [before], [after])
 }
 

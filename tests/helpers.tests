@@ -1,9 +1,13 @@
-import coverage { Breakdown, Category, Run }
+import coverage { Breakdown, Category, Change, Hunk, Report, Run, compare }
 
 pub const missing_headline = "Some reports are missing, so this change may need tests."
 
 pub const one_sided_headline =
   "Some code was measured on one side only, so this change may need tests."
+
+pub fn hunk(old_start: Int, old_count: Int, new_start: Int, new_count: Int) -> Hunk {
+  Hunk { old_start, old_count, new_start, new_count }
+}
 
 // Each character of a file's text is the count of a line, or a space if that line isn't code.
 pub fn run_of(files: [(Str, Str)]) -> Run {
@@ -29,6 +33,26 @@ pub fn branching_run(lines: Str, branches: [Int]) -> Run {
 
 // An LCOV text, from one in which ` | ` stands for a line break.
 pub fn lcov(text: Str) -> Text { text.replace(" | ", "\n") }
+
+pub fn run_from(lcov_text: [u8], root: Str = "", folder: Str = "") -> Run {
+  var run = Run.new()
+  run.add_lcov(lcov_text, root, folder)
+  run
+}
+
+// Compares one run on each side, whose files are given as for `run_of`. Each also has a line of t.c
+// that ran, so that neither side is unmeasured.
+pub fn report_on(
+  change: Change,
+  was: [(Str, Str)],
+  now: [(Str, Str)],
+  patterns: [Str] = [],
+) -> Report {
+  var before = run_of(was), after = run_of(now)
+  before.add_line("t.c", 1, 1)
+  after.add_line("t.c", 1, 1)
+  compare(change, [before], [after], patterns)
+}
 
 pub fn categories_of(breakdown: Breakdown) -> List<Category> {
   breakdown.entries.map(entry => entry.category)

@@ -1,11 +1,5 @@
 import coverage { BadReport, Point, ReportProblem, Run }
-import ./helpers { branching_run, lcov, run_of }
-
-fn run_from(text: [u8], root: Str = "") -> Run {
-  var run = Run.new()
-  run.add_lcov(text, root)
-  run
-}
+import ./helpers { branching_run, lcov, run_from, run_of }
 
 test "a report's records are added under their paths within the root" {
   text = lcov(

@@ -1,16 +1,12 @@
 // A symbolic link's hunk is about its target's name, while its counts are of the code behind it.
 
-import coverage { BadDiff, Change, Hunk, Report, compare, read_diff }
-import ./helpers { rows_under, run_of }
+import coverage { BadDiff, Change, read_diff }
+import ./helpers { hunk, report_on, rows_under }
 import ./samples { retargeted_link }
 
-fn report_on(diff: Str, path: Str, was: Str, patterns: [Str] = []) -> Report {
-  before = [run_of([("t.c", "1"), (path, was)])]
-  compare(Change.new(read_diff(diff)), before, [run_of([("t.c", "1"), (path, "1110")])], patterns)
-}
-
 test "a link that's pointed at another file is deleted and added" {
-  report = report_on(retargeted_link, "z.c", each("1110", " 1110"))
+  change = Change.new(read_diff(retargeted_link))
+  report = report_on(change, [("z.c", each("1110", " 1110"))], [("z.c", "1110")])
   expect report.verdict() == :needs_tests
   expect rows_under(report.summary(), "Untested additions") == ["z.c:4"]
   expect report.indirect_losses().is_empty() and report.missing_reports.is_empty()
@@ -19,7 +15,8 @@ test "a link that's pointed at another file is deleted and added" {
 
 test "so are the files behind a link that's pointed at another folder" {
   diff = retargeted_link.replace("z.c", "cur").replace(".c", "")
-  report = report_on(diff, "cur/x/z.c", " 1110", ["cur"])
+  change = Change.new(read_diff(diff))
+  report = report_on(change, [("cur/x/z.c", " 1110")], [("cur/x/z.c", "1110")], ["cur"])
   expect rows_under(report.summary(), "Untested additions") == ["cur/x/z.c:4"]
   expect report.indirect_losses().is_empty()
 }
@@ -38,7 +35,6 @@ test "a link's hunk is checked like any other" {
 }
 
 test "without its index line, a link is read as a plain file" {
-  rewrite = Hunk { old_start: 1, old_count: 1, new_start: 1, new_count: 1 }
   diff = retargeted_link.lines().filter(line => not line.starts_with("index ")).join("\n")
-  expect read_diff(diff) == [:edited("z.c", [rewrite])]
+  expect read_diff(diff) == [:edited("z.c", [hunk(1, 1, 1, 1)])]
 }

@@ -1,19 +1,15 @@
 // The path that a report's record gets, however the coverage tool spelled it.
 
 import coverage { BadReport, Change, Hunk, Report, Run, compare, read_diff }
-import ./helpers { lcov, rows_under, run_of }
+import ./helpers { lcov, rows_under, run_from, run_of }
 import ./samples { edit_with_context }
 
 // Each run also has a line of t.c that ran.
-fn run_with(text: Str) -> Run {
-  var run = run_of([("t.c", "1")])
-  run.add_lcov(lcov(text))
-  run
-}
-
 fn report_on_header(later: Str) -> Report {
-  before = [run_with("SF:test/../h.h | DA:1,1 | end_of_record")]
-  compare(Change.new([]), before, [run_with(later)], ["test/"])
+  other_file = "SF:t.c | DA:1,1 | end_of_record"
+  before = run_from(lcov("{other_file} | SF:test/../h.h | DA:1,1 | end_of_record"))
+  after = run_from(lcov("{other_file} | {later}"))
+  compare(Change.new([]), [before], [after], ["test/"])
 }
 
 const lost_header = "SF:test/../h.h | DA:1,0 | end_of_record"

@@ -1,21 +1,15 @@
 // A diff says that a submodule changed, but not what changed inside it.
 
-import coverage { Change, FileChange, Move, Position, Report, compare, read_diff }
-import ./helpers { categories_of, rows_under, run_of }
+import coverage { Change, FileChange, Move, Position, read_diff }
+import ./helpers { categories_of, report_on, rows_under }
 import ./samples { dirty_submodule, updated_submodule }
 
 fn update() -> Change {
   Change.new(read_diff(each(updated_submodule, dirty_submodule)))
 }
 
-// `was` and `now` are the counts of lib/z.c.
-fn report_on(was: Str, now: Str, patterns: [Str] = []) -> Report {
-  before = [run_of([("t.c", "1"), ("lib/z.c", was)])]
-  compare(update(), before, [run_of([("t.c", "1"), ("lib/z.c", now)])], patterns)
-}
-
 test "a file in an updated submodule is deleted and added, so a line that never ran is no loss" {
-  report = report_on(" 1110", "1110")
+  report = report_on(update(), [("lib/z.c", " 1110")], [("lib/z.c", "1110")])
   expect report.indirect_losses().is_empty()
   expect report.verdict() == :needs_tests
   expect rows_under(report.summary(), "Untested additions") == ["lib/z.c:4"]
@@ -35,25 +29,25 @@ test "a line in an updated submodule has no position on the other side" {
 }
 
 test "leaving out a submodule's own path doesn't hide untested code in it" {
-  report = report_on("1110", "1110", ["lib"])
+  report = report_on(update(), [("lib/z.c", "1110")], [("lib/z.c", "1110")], ["lib"])
   expect report.verdict() == :needs_tests
   expect rows_under(report.summary(), "Untested additions") == ["lib/z.c:4"]
   expect report.missing_reports.is_empty() and report.left_out == ["lib"]
 }
 
 test "an updated submodule is clean if all its code ran" {
-  report = report_on("1110", "1111", ["lib"])
+  report = report_on(update(), [("lib/z.c", "1110")], [("lib/z.c", "1111")], ["lib"])
   expect report.verdict() == :clean and report.lines.net_change() == 1
 }
 
 test "it takes two patterns to leave out a submodule" {
-  report = report_on("1110", each("1110", "1111"), ["lib", "lib/"])
+  report =
+    report_on(update(), [("lib/z.c", "1110")], [("lib/z.c", each("1110", "1111"))], ["lib", "lib/"])
   expect report.verdict() == :clean and report.left_out == ["lib", "lib/z.c"]
 }
 
 test "a file in an updated submodule needs a report on both sides" {
-  before = [run_of([("t.c", "1"), ("lib/z.c", "1110")])]
-  report = compare(update(), before, [run_of([("t.c", "1")])], ["lib"])
+  report = report_on(update(), [("lib/z.c", "1110")], [], ["lib"])
   expect report.verdict() == :inconclusive and report.indirect_losses().is_empty()
   expect report.missing_reports.map(missing => (missing.side, missing.path))
     == [(:after, "lib/z.c")]
@@ -61,14 +55,12 @@ test "a file in an updated submodule needs a report on both sides" {
 
 test "a plain file can give way to a folder" {
   change = Change.new([:deleted("lib"), :added("lib/z.c")])
-  after = [run_of([("t.c", "1"), ("lib/z.c", "1")])]
-  expect compare(change, [run_of([("t.c", "1")])], after, ["lib"]).verdict() == :clean
+  expect report_on(change, [], [("lib/z.c", "1")], ["lib"]).verdict() == :clean
 }
 
 test "the files in a moved submodule have missing reports" {
-  before = [run_of([("t.c", "1"), ("lib/z.c", "10")])]
-  after = [run_of([("t.c", "1"), ("ext/z.c", "10")])]
-  report = compare(Change.new([:renamed("lib", "ext", [])]), before, after, ["lib", "ext"])
+  change = Change.new([:renamed("lib", "ext", [])])
+  report = report_on(change, [("lib/z.c", "10")], [("ext/z.c", "10")], ["lib", "ext"])
   expect report.verdict() == :inconclusive
   expect report.untested_additions().is_empty() and report.indirect_losses().is_empty()
   expect report.missing_reports.map(missing => (missing.side, missing.path))
@@ -76,8 +68,7 @@ test "the files in a moved submodule have missing reports" {
 }
 
 test "the files in an added submodule have missing reports" {
-  after = [run_of([("t.c", "1"), ("lib/z.c", "10")])]
-  report = compare(Change.new([:added("lib")]), [run_of([("t.c", "1")])], after, ["lib"])
+  report = report_on(Change.new([:added("lib")]), [], [("lib/z.c", "10")], ["lib"])
   expect report.verdict() == :inconclusive
   expect report.missing_reports.map(missing => (missing.side, missing.path))
     == [(:before, "lib/z.c")]
@@ -87,9 +78,9 @@ test "the files in an added submodule have missing reports" {
 
 test "a file in an updated submodule is followed if the change names it too" {
   change = Change.new([:edited("lib", []), :edited("lib/a.c", [])])
-  before = [run_of([("t.c", "1"), ("lib/a.c", "1"), ("lib/b.c", "1")])]
-  after = [run_of([("t.c", "1"), ("lib/a.c", "0"), ("lib/b.c", "0")])]
-  report = compare(change, before, after, ["lib"])
+  was = [("lib/a.c", "1"), ("lib/b.c", "1")]
+  now = [("lib/a.c", "0"), ("lib/b.c", "0")]
+  report = report_on(change, was, now, ["lib"])
   expect rows_under(report.summary(), "Indirect losses") == ["lib/a.c:1"]
   expect rows_under(report.summary(), "Untested additions") == ["lib/b.c:1"]
   expect report.lines.net_change() == -2
@@ -102,7 +93,6 @@ test "code can only be moved out of an updated submodule if its file is named" {
   expect Change.new(files, [move]) fails :line_not_free(:before, at) and at == from
 
   files.push(:deleted("lib/z.c"))
-  before = [run_of([("t.c", "1"), ("lib/z.c", "10")])]
-  after = [run_of([("t.c", "1"), ("n.c", "10")])]
-  expect compare(Change.new(files, [move]), before, after, ["lib"]).verdict() == :clean
+  report = report_on(Change.new(files, [move]), [("lib/z.c", "10")], [("n.c", "10")], ["lib"])
+  expect report.verdict() == :clean
 }

@@ -1,5 +1,5 @@
 import coverage { Change, Hunk, Move, Position, Run, compare }
-import ./helpers { rows_under, run_of, runs_of_a }
+import ./helpers { report_on, rows_under, run_of, runs_of_a }
 
 test "a summary lists each kind of finding, and explains the total" {
   // Four lines are added at the top, and line 5 of the old ones turns flaky.
@@ -100,7 +100,6 @@ test "a file's name can't make its untested lines look set aside" {
 
 test "a path's backslashes are only escaped if it has a character that's unsafe to print" {
   (path, row) = each(("a\\b\t.c", `a\x5cb\x09.c:1`), (`a\b.c`, `a\b.c:1`))
-  after = [run_of([("t.c", "1"), (path, "0")])]
-  summary = compare(Change.new([:added(path)]), [run_of([("t.c", "1")])], after).summary()
+  summary = report_on(Change.new([:added(path)]), [], [(path, "0")]).summary()
   expect rows_under(summary, "Untested additions") == [row]
 }
