@@ -93,24 +93,6 @@ test "a number may have any number of digits" {
   expect run_from(text) == branching_run("01", [1])
 }
 
-test "a path loses the root, and is otherwise only simplified" {
-  cases: List<(Str, Str, Str)> = [
-    ("", "/ci/a.c", "/ci/a.c"),
-    ("/", "/ci/a.c", "ci/a.c"),
-    ("/ci", "/ci/./a.c", "a.c"),
-    ("/ci", "/ci/ci/a.c", "ci/a.c"),
-    ("/ci", "/x/ci/a.c", "/x/ci/a.c"),
-    ("/ci", "/ci", "/ci"),
-    ("ci", "./ci/a.c", "a.c"),
-    ("", "././a.c", "a.c"),
-    ("", ` ../é, b:\c `, ` ../é, b:\c `),
-  ]
-
-  for (root, path, expected) in cases {
-    expect run_from("SF:{path}\nend_of_record", root) == run_of([(expected, "")])
-  }
-}
-
 test "only a report's paths have to be UTF-8" {
   latin: List<u8> = [0xE9]
   text = lcov("SF:a.c | FN:1,? | DA:1,1,? | BRDA:1,e0,?,1 | end_of_record")

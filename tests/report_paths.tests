@@ -4,6 +4,67 @@ import coverage { BadReport, Change, Hunk, Report, Run, compare, read_diff }
 import ./helpers { lcov, rows_under, run_from, run_of }
 import ./samples { edit_with_context }
 
+// Reads a report with one empty record, and returns the path that it's stored under.
+fn path_of(written: [u8], root: Str, folder: Str) -> Text {
+  run = run_from(concat(["SF:", written, "\nend_of_record"]), root, folder)
+
+  // Leaving everything out lists every path.
+  path = compare(Change.new([]), [run], [run], ["*"]).left_out[0]
+  expect run == run_of([(path, "")])
+  path
+}
+
+test path_of {
+  // A path is only simplified.
+  "/ci/a.c", "", ""                     => "/ci/a.c"
+  "././a.c", "", ""                     => "a.c"
+  "a/b/./../../c.c", "", ""             => "c.c"
+  "../../a.c", "", ""                   => "../../a.c"
+  "a./..b/.c", "", ""                   => "a./..b/.c"
+  "/../a.c", "", ""                     => "/../a.c"
+  "a//../b.c", "", ""                   => "a//../b.c"
+  "a/..", "", ""                        => "a/.."
+  ` ../é, b:\c `, "", ""                => ` ../é, b:\c `
+
+  // The root comes off the paths inside it.
+  "/ci/a.c", "/", ""                    => "ci/a.c"
+  "/ci/ci/a.c", "/ci", ""               => "ci/a.c"
+  "/x/ci/a.c", "/ci", ""                => "/x/ci/a.c"
+  "/ci", "/ci", ""                      => "/ci"
+
+  // Both are simplified first.
+  "/ci/./a.c", "/ci", ""                => "a.c"
+  "./ci/a.c", "ci", ""                  => "a.c"
+  "/ci/build/../src/a.c", "/ci/src", "" => "a.c"
+  "/ci/a.c", "/ci/build/..", ""         => "a.c"
+  "/ci/../a.c", "/ci", ""               => "/a.c"
+  "/a.c", ".", ""                       => "/a.c"
+
+  // The folder goes in front of a relative path, once the root is off.
+  "../u.js", "", "p"                    => "u.js"
+  "../../u.js", "", "p"                 => "../u.js"
+  "/ci/a.js", "/ci", "p"                => "p/a.js"
+  "/usr/x.h", "/ci", "p"                => "/usr/x.h"
+}
+
+test "a path that comes to nothing is refused" {
+  var run = run_of([("t.c", "1")])
+  expect run.add_lcov("SF:a/../\nend_of_record") fails BadReport { line: 1, reason: :empty_path }
+  expect run == run_of([("t.c", "1")])
+}
+
+test "a path is refused if it's empty without the folder, or with it" {
+  var run = run_of([("t.c", "1")])
+  text = "SF:{each("", "./", "a/../", "../")}\nend_of_record"
+  expect run.add_lcov(text, folder: "p") fails BadReport { line: 1, reason: :empty_path }
+  expect run == run_of([("t.c", "1")])
+}
+
+test "a part that's dropped needn't be UTF-8" {
+  latin: List<u8> = [0xE9]
+  expect path_of(concat([latin, "/../a.c"]), root: "", folder: "") == "a.c"
+}
+
 // Each run also has a line of t.c that ran.
 fn report_on_header(later: Str) -> Report {
   other_file = "SF:t.c | DA:1,1 | end_of_record"
@@ -24,42 +85,6 @@ test "a pattern doesn't hide a file whose path only passes through its folder" {
 test "records add up under two spellings of a path" {
   report = report_on_header("{lost_header} | SF:h.h | DA:1,1 | end_of_record")
   expect report.verdict() == :clean
-}
-
-test "a path and the root are simplified before the root is taken off" {
-  cases: List<(Str, Str, Str)> = [
-    ("", "././a.c", "a.c"),
-    ("", "a/b/./../../c.c", "c.c"),
-    ("", "../../a.c", "../../a.c"),
-    ("", "a./..b/.c", "a./..b/.c"),
-    ("ci", "./ci/a.c", "a.c"),
-    ("/ci/src", "/ci/build/../src/a.c", "a.c"),
-    ("/ci/build/..", "/ci/a.c", "a.c"),
-    ("/ci", "/ci/../a.c", "/a.c"),
-    (".", "/a.c", "/a.c"),
-    ("", "/../a.c", "/../a.c"),
-    ("", "a//../b.c", "a//../b.c"),
-    ("", "a/..", "a/.."),
-  ]
-
-  for (root, path, expected) in cases {
-    var run = Run.new()
-    run.add_lcov("SF:{path}\nend_of_record", root)
-    expect run == run_of([(expected, "")])
-  }
-}
-
-test "a path that comes to nothing is refused" {
-  var run = run_of([("t.c", "1")])
-  expect run.add_lcov("SF:a/../\nend_of_record") fails BadReport { line: 1, reason: :empty_path }
-  expect run == run_of([("t.c", "1")])
-}
-
-test "a part that's dropped needn't be UTF-8" {
-  latin: List<u8> = [0xE9]
-  var run = Run.new()
-  run.add_lcov(concat(["SF:", latin, "/../a.c\nend_of_record"]))
-  expect run == run_of([("a.c", "")])
 }
 
 test "paths that are given by hand, a diff's paths and the patterns stay as they're written" {
@@ -84,26 +109,4 @@ test "a report from a subfolder is compared under the diff's paths" {
   report = compare(Change.new([:edited("p/a.js", [comment])]), [before], [after])
   expect report.verdict() == :clean
   expect report.lines.count(:still_covered) == 4 and report.lines.count(:still_untested) == 1
-}
-
-test "the folder goes in front of a relative path, once the root is off" {
-  cases: List<(Str, Str, Str)> = [
-    ("", "../u.js", "u.js"),
-    ("", "../../u.js", "../u.js"),
-    ("/ci", "/ci/a.js", "p/a.js"),
-    ("/ci", "/usr/x.h", "/usr/x.h"),
-  ]
-
-  for (root, path, expected) in cases {
-    var run = Run.new()
-    run.add_lcov("SF:{path}\nend_of_record", root, folder: "p")
-    expect run == run_of([(expected, "")])
-  }
-}
-
-test "a path is refused if it's empty without the folder, or with it" {
-  var run = run_of([("t.c", "1")])
-  text = "SF:{each("", "./", "a/../", "../")}\nend_of_record"
-  expect run.add_lcov(text, folder: "p") fails BadReport { line: 1, reason: :empty_path }
-  expect run == run_of([("t.c", "1")])
 }
