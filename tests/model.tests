@@ -1,20 +1,22 @@
 // Hands the package only the hunks and the counts of a drawn project, and checks that it works out
 // the history that each line really has.
 
-import coverage { Category, Measure, MissingReport, Point, ReportPart, Side }
-import ./worlds { Blank, Count, Fate, File, Gap, Plan, World, all_files, branches, nested_path }
+import coverage {
+  Breakdown, Category, Measure, MissingReport, Point, Report, ReportPart, Side, Verdict,
+}
+import ./worlds { Blank, Count, Counter, Fate, File, Gap, Plan, World, all_files, nested_path }
 
 fn all_ran(counts: [Count]) -> Bool { counts.size > 0 and counts.all(count => count is :positive) }
 fn is_code(counts: [Count]) -> Bool { counts.any(count => count is not :unlisted) }
 fn is_flaky(counts: [Count]) -> Bool { counts.has(:positive) and not all_ran(counts) }
 
-fn World.category(self, old_row: Int?, new_row: Int?, part: Int) -> Category? {
-  was = @counts(old_row, :before, part)
-  now = @counts(new_row, :after, part)
+fn World.category(self, old_row: Int?, new_row: Int?, counter: Counter) -> Category? {
+  was = @counts(old_row, :before, counter)
+  now = @counts(new_row, :after, counter)
   if not is_code(was) and not is_code(now) { return none }
 
-  if (old_row is some(at) and not @is_known(:before, @rows[at].file, part))
-      or (new_row is some(at) and not @is_known(:after, @rows[at].file, part)) {
+  if (old_row is some(at) and not @is_known(:before, @rows[at].file, counter))
+      or (new_row is some(at) and not @is_known(:after, @rows[at].file, counter)) {
     return if all_ran(was) {
       :covered_to_unknown
     } else if all_ran(now) {
@@ -57,11 +59,55 @@ fn World.category(self, old_row: Int?, new_row: Int?, part: Int) -> Category? {
   if all_ran(now) { :gained } else { :still_untested }
 }
 
-type Outline = (Point?, Point?, Category, Bool)
+// What the model predicts of an entry.
+data Outline { was: Point?, now: Point?, category: Category, is_moved: Bool }
 
-fn World.point(self, at: Int?, side: Side, part: Int) -> Point? {
+fn World.point(self, at: Int?, side: Side, counter: Counter) -> Point? {
   position = @position(try at, side)
-  Point { path: position.path, line: position.line, branch: branches[part] }
+  Point { path: position.path, line: position.line, branch: counter.branch }
+}
+
+fn World.unless_left_out(self, row: Int?, side: Side, left_out: [Text]) -> Int? {
+  if left_out.has(@position(try row, side).path) { none } else { row }
+}
+
+fn World.histories_without(self, left_out: [Text]) -> List<(Int?, Int?)> {
+  @histories().map(
+    ((source, target)) => (
+      @unless_left_out(source, :before, left_out),
+      @unless_left_out(target, :after, left_out),
+    )
+  )
+}
+
+fn World.outlines(self, left_out: [Text]) -> Set<Outline> {
+  var outlines = Set<Outline>()
+  for (old_row, new_row) in @histories_without(left_out) {
+    for counter in Counter.all {
+      category = @category(old_row, new_row, counter) else continue
+      outlines.add(Outline {
+        was: @point(old_row, :before, counter),
+        now: @point(new_row, :after, counter),
+        category,
+        is_moved: old_row is not none and new_row is not none and old_row != new_row,
+      })
+    }
+  }
+
+  outlines
+}
+
+// The change in the number of covered lines and branches together.
+fn World.net_change(self, left_out: [Text]) -> Int {
+  var net_change = 0
+  for (old_row, new_row) in @histories_without(left_out) {
+    for counter in Counter.all {
+      if all_ran(@counts(new_row, :after, counter)) { net_change += 1 }
+      if all_ran(@counts(old_row, :before, counter)) { net_change -= 1 }
+    }
+  }
+
+  net_change
 }
 
 // Nothing tells the package of an unnamed file that no run reports on.
@@ -69,11 +115,18 @@ fn World.is_heard_of(self, file: File) -> Bool {
   @is_named(file) or Side.all.any(side => @runs_without(side, file).size < @run_count(side))
 }
 
-fn World.missing_reports(self) -> List<MissingReport> {
+fn World.paths_heard_of(self) -> List<Text> {
+  all_files
+    .filter(file => @is_heard_of(file))
+    .flat_map(file => Side.all.filter_map(side => @path(file, side)))
+}
+
+fn World.missing_reports(self, left_out: [Text]) -> List<MissingReport> {
   var missing = List<MissingReport>()
   for file in all_files {
     for side in Side.all {
       path = @path(file, side) else continue
+      if left_out.has(path) { continue }
       if @is_heard_of(file) and not @is_reported(side, file) {
         missing.push(MissingReport { side, path, runs: @runs_without(side, file) })
       }
@@ -86,6 +139,67 @@ fn World.missing_reports(self) -> List<MissingReport> {
   }
 
   missing.sorted_by(each => (Int(each.side), each.path[..]))
+}
+
+fn World.is_measured(self, side: Side, left_out: [Text]) -> Bool {
+  all_files.any(
+    file => @path(file, side) is some(path)
+      and not left_out.has(path)
+      and @runs_without(side, file).size < @run_count(side)
+  )
+}
+
+fn verdict_of(outlines: Set<Outline>, lacks_reports: Bool) -> Verdict {
+  if outlines.any(outline => outline.category is :lost | :added_untested) { return :needs_tests }
+  is_one_sided = outlines.any(outline => outline.category is :excluded_covered | :included_untested)
+  if lacks_reports or is_one_sided { :inconclusive } else { :clean }
+}
+
+// The report has each entry once, and keeps lines and branches apart.
+fn expect_entries(report: Report, expected: Set<Outline>) {
+  entries = report.lines.entries + report.branches.entries
+  found = entries.map(entry => Outline {
+    was: entry.before?.point,
+    now: entry.after?.point,
+    category: entry.category,
+    is_moved: entry.is_moved,
+  })
+
+  expect found.size == expected.size
+  expect Set.of(found) == expected
+  expect report.lines.entries.all(entry => entry.point().branch is none)
+  expect report.branches.entries.all(entry => entry.point().branch is not none)
+}
+
+fn is_in_order(breakdown: Breakdown) -> Bool {
+  keys = breakdown.entries.map(entry => {
+    point = entry.point()
+    (point.path, point.line, entry.after is not none, point.branch else 0)
+  })
+
+  keys.is_sorted()
+}
+
+fn total_effect(report: Report) -> Int {
+  Category.all.sum(category => report.lines.effect(category) + report.branches.effect(category))
+}
+
+// `left_out` has whole paths, sorted.
+fn expect_agreement(world: World, left_out: [Text] = []) {
+  report = world.report(left_out)
+  heard_of = world.paths_heard_of()
+  expect report.left_out == left_out.filter(path => heard_of.has(path))
+
+  outlines = world.outlines(left_out)
+  expect_entries(report, outlines)
+  expect is_in_order(report.lines) and is_in_order(report.branches)
+  expect total_effect(report) == world.net_change(left_out)
+
+  missing = world.missing_reports(left_out)
+  expect report.missing_reports == missing
+
+  is_unmeasured = Side.all.any(side => not world.is_measured(side, left_out))
+  expect report.verdict() == verdict_of(outlines, is_unmeasured or not missing.is_empty())
 }
 
 test "it agrees with a project whose lines know their own history" (plan: Plan) {
@@ -174,82 +288,4 @@ test "the order of patterns, repeats and those that match nothing make no differ
 
   patterns = chosen_paths(choices) + ["*3.c"]
   expect world.report(patterns.reversed() + unmatched + patterns) == world.report(patterns)
-}
-
-fn World.unless_left_out(self, row: Int?, side: Side, left_out: [Text]) -> Int? {
-  if left_out.has(@position(try row, side).path) { none } else { row }
-}
-
-// `left_out` has whole paths, sorted.
-fn expect_agreement(world: World, left_out: [Text] = []) {
-  var expected = Set<Outline>(), net_change = 0
-  for (source, target) in world.histories() {
-    old_row = world.unless_left_out(source, :before, left_out)
-    new_row = world.unless_left_out(target, :after, left_out)
-    is_moved = old_row is not none and new_row is not none and old_row != new_row
-    for part in 0..3 {
-      category = world.category(old_row, new_row, part) else continue
-      expected.add(
-        (
-          world.point(old_row, :before, part),
-          world.point(new_row, :after, part),
-          category,
-          is_moved,
-        )
-      )
-      net_change += Int(all_ran(world.counts(new_row, :after, part)))
-        - Int(all_ran(world.counts(old_row, :before, part)))
-    }
-  }
-
-  report = world.report(left_out)
-  heard_of = all_files
-    .filter(file => world.is_heard_of(file))
-    .flat_map(file => Side.all.filter_map(side => world.path(file, side)))
-  expect report.left_out == left_out.filter(path => heard_of.has(path))
-
-  entries = report.lines.entries + report.branches.entries
-  expect entries.size == expected.size
-  expect Set.of(
-    entries.map(entry => (entry.before?.point, entry.after?.point, entry.category, entry.is_moved))
-  ) == expected
-  expect report.lines.entries.all(entry => entry.point().branch is none)
-  expect report.branches.entries.all(entry => entry.point().branch is not none)
-  expect Category.all.sum(
-    category => report.lines.effect(category) + report.branches.effect(category)
-  ) == net_change
-
-  for breakdown in [report.lines, report.branches] {
-    expect breakdown.entries
-      .map(
-        entry => (
-          entry.point().path,
-          entry.point().line,
-          entry.after is not none,
-          entry.point().branch else 0,
-        )
-      )
-      .is_sorted()
-  }
-
-  missing = world.missing_reports().filter(each => not left_out.has(each.path))
-  expect report.missing_reports == missing
-
-  is_measured = Side.all.all(
-    side => all_files.any(
-      file => world.path(file, side) is some(path)
-        and not left_out.has(path)
-        and world.runs_without(side, file).size < world.run_count(side)
-    )
-  )
-  has_finding = expected.any(outline => outline.2 is :lost | :added_untested)
-  is_one_sided = expected.any(outline => outline.2 is :excluded_covered | :included_untested)
-  expect report.verdict()
-    == if has_finding {
-      :needs_tests
-    } else if missing.is_empty() and is_measured and not is_one_sided {
-      :clean
-    } else {
-      :inconclusive
-    }
 }

@@ -25,16 +25,17 @@ fn Counts.in_run(self, run: Int) -> Count {
   }
 }
 
-// A row of a diff. Each side has counts for the line, and then for two branches. The rows that are
-// moved out are paired in reverse order, or in order, with those that are moved in.
+// What a run may count on one line.
+pub table Counter | measure: Measure | branch: Int? {
+  line            | :lines           | none
+  first_branch    | :branches        | 0
+  second_branch   | :branches        | 1
+}
+
+// A row of a diff. Each side has the counts of each Counter. The rows that are moved out are paired
+// in reverse order, or in order, with those that are moved in.
 pub type Edit = kept | removed | added | moved_out | moved_in
 pub data Row { file: File, edit_kind: Edit, before: [Counts; 3], after: [Counts; 3] }
-
-pub const branches: List<Int?> = [none, 0, 1]
-
-fn measure_of(part: Int) -> Measure {
-  if part == 0 { :lines } else { :branches }
-}
 
 pub type UpToThree = Int where 0 <= it <= 3
 
@@ -137,9 +138,9 @@ pub fn World.blank_runs(self, side: Side, file: File, measure: Measure) -> List<
   var listing = Set<Int>()
   for at, row in @rows {
     if row.file != file or not @is_on(row, side) { continue }
-    for part in 0..3 {
-      if measure_of(part) != measure { continue }
-      for run, count in @counts(at, side, part) {
+    for counter in Counter.all {
+      if counter.measure != measure { continue }
+      for run, count in @counts(at, side, counter) {
         if count is not :unlisted { listing.add(run) }
       }
     }
@@ -151,8 +152,8 @@ pub fn World.blank_runs(self, side: Side, file: File, measure: Measure) -> List<
     .filter(run => @has_report(side, run, file) and not listing.has(run))
 }
 
-pub fn World.is_known(self, side: Side, file: File, part: Int) -> Bool {
-  @is_reported(side, file) and @blank_runs(side, file, measure_of(part)).is_empty()
+pub fn World.is_known(self, side: Side, file: File, counter: Counter) -> Bool {
+  @is_reported(side, file) and @blank_runs(side, file, counter.measure).is_empty()
 }
 
 pub fn World.position(self, at: Int, side: Side) -> Position {
@@ -261,12 +262,12 @@ pub fn World.runs(self, side: Side) -> List<Run> {
     for at, row in @rows {
       if not @is_on(row, side) or not @has_report(side, number, row.file) { continue }
       position = @position(at, side)
-      for part, branch in branches {
-        count = @counts(at, side, part)[number]
+      for counter in Counter.all {
+        count = @counts(at, side, counter)[number]
         if count is :unlisted { continue }
         times = if count is :zero { 0 } else { 1 + number }
-        if branch is some(id) {
-          run.add_branch(position.path, position.line, id, times)
+        if counter.branch is some(branch) {
+          run.add_branch(position.path, position.line, branch, times)
         } else {
           run.add_line(position.path, position.line, times)
         }
@@ -278,11 +279,11 @@ pub fn World.runs(self, side: Side) -> List<Run> {
 }
 
 // Returns what each run on a side says of a row's line or branch. It's empty if there's no row.
-pub fn World.counts(self, at: Int?, side: Side, part: Int) -> List<Count> {
+pub fn World.counts(self, at: Int?, side: Side, counter: Counter) -> List<Count> {
   row = @rows[at else return []]
-  counts = if side is :before { row.before[part] } else { row.after[part] }
+  counts = if side is :before { row.before[Int(counter)] } else { row.after[Int(counter)] }
   List.filled_by(@run_count(side), run => {
-    is_blank = @plan.blanks.has(Blank { side, run, file: row.file, measure: measure_of(part) })
+    is_blank = @plan.blanks.has(Blank { side, run, file: row.file, measure: counter.measure })
     if @has_report(side, run, row.file) and not is_blank { counts.in_run(run) } else { :unlisted }
   })
 }
