@@ -51,19 +51,31 @@ fn large_run(side: Side, number: Int) -> Run {
   run
 }
 
-fn has_numbers(report: Report, expected: [Int]) -> Bool {
-  found = [
-    report.lines.entries.size,
-    report.lines.net_change(),
-    report.lines.count(:covered_to_flaky),
-    report.lines.entries.count(entry => entry.is_moved),
-    report.untested_additions().size,
-    report.indirect_losses().size,
-    report.summary().count("implementation.c"),
-    report.left_out.size,
-  ]
+// What's checked of a report. The additions and the losses include branches.
+data Numbers {
+  line_entries: Int,
+  net_change: Int,
+  turned_flaky: Int,
+  moved: Int,
+  untested_additions: Int,
+  losses: Int,
+  paths_in_summary: Int,
+  left_out: Int,
+}
 
-  if found[..] == expected { return true }
+fn has_numbers(report: Report, expected: Numbers) -> Bool {
+  found = Numbers {
+    line_entries: report.lines.entries.size,
+    net_change: report.lines.net_change(),
+    turned_flaky: report.lines.count(:covered_to_flaky),
+    moved: report.lines.entries.count(entry => entry.is_moved),
+    untested_additions: report.untested_additions().size,
+    losses: report.indirect_losses().size,
+    paths_in_summary: report.summary().count("implementation.c"),
+    left_out: report.left_out.size,
+  }
+
+  if found == expected { return true }
   Log.line("found {found}")
   false
 }
@@ -72,14 +84,44 @@ fn main() -> u8 {
   change = large_change()
   before = List.filled_by(3, number => large_run(:before, number))
   after = List.filled_by(3, number => large_run(:after, number))
-  whole = [1_010_000, -30_000, 10_000, 10_000, 10_000, 30_000, 50_000, 0]
+  whole = Numbers {
+    line_entries: 1_010_000,
+    net_change: -30_000,
+    turned_flaky: 10_000,
+    moved: 10_000,
+    untested_additions: 10_000,
+    losses: 30_000,
+    paths_in_summary: 50_000,
+    left_out: 0,
+  }
+
   if not has_numbers(coverage.compare(change, before, after), whole) { return 1 }
 
   patterns = List.filled_by(file_count / 2, number => "src/components/module_{2 * number}/")
-  half = [510_000, -15_000, 5_000, 0, 5_000, 15_000, 25_000, 1_000]
+  half = Numbers {
+    line_entries: 510_000,
+    net_change: -15_000,
+    turned_flaky: 5_000,
+    moved: 0,
+    untested_additions: 5_000,
+    losses: 15_000,
+    paths_in_summary: 25_000,
+    left_out: 1_000,
+  }
+
   if not has_numbers(coverage.compare(change, before, after, patterns), half) { return 1 }
 
   update = Change.new([:edited("src/components", [])])
-  replaced = [2_000_000, -30_000, 0, 0, 40_000, 0, 50_000, 0]
+  replaced = Numbers {
+    line_entries: 2_000_000,
+    net_change: -30_000,
+    turned_flaky: 0,
+    moved: 0,
+    untested_additions: 40_000,
+    losses: 0,
+    paths_in_summary: 50_000,
+    left_out: 0,
+  }
+
   if has_numbers(coverage.compare(update, before, after), replaced) { 0 } else { 1 }
 }
