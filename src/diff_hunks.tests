@@ -75,3 +75,11 @@ test "a header's numbers are well formed, and its lines are ones that a file can
     expect outcome("{header}|-a|+b") == "1: bad_hunk_header"
   }
 }
+
+test "a header's range may reach the last line that a file can have, but not pass it" {
+  last = 1 << 56
+  expect outcome("@@ -{last},0 +{last},0 @@") == "1: empty_hunk"
+  expect outcome("@@ -1,{last} +1,{last} @@|-a|+b") == "3: ends_too_soon"
+  range = each("{last + 1},0", "2,{last}", "{last},{last}")
+  expect outcome("@@ -{range} +{range} @@|-a|+b") == "1: bad_hunk_header"
+}

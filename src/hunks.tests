@@ -38,3 +38,9 @@ test "the largest numbers don't overflow" {
   expect untouched([hunk(most, most, most, most)]) == [(1, 1, most - 1), (2 * most, 2 * most, most)]
   expect untouched([hunk(most, 0, most, 0)]) == [(1, 1, most), (most + 1, most + 1, most)]
 }
+
+test "a start or a count that's any larger is refused" {
+  too_large = (1 << 56) + 1
+  (start, count) = each((too_large, 0), (too_large, 1), (1, too_large))
+  expect untouched([hunk(start, count, start, count)]) fails BadHunk { hunk: _ }
+}
