@@ -4,6 +4,7 @@ import ./change { Side }
 import ./diff_lines { DiffLines, DiffProblem }
 import ./diff_rules { is_rewritten }
 import ./hunks { Hunk }
+import ./line_ranges { LineRange, range_of }
 
 // Reads one or more hunks, up to the next file. An added or deleted file is absent on one side.
 pub fn read_hunks(edit lines: DiffLines, absent: Side?) -> List<Hunk> fails DiffProblem {
@@ -38,9 +39,6 @@ pub fn read_hunks(edit lines: DiffLines, absent: Side?) -> List<Hunk> fails Diff
 
 // A line's number, or the one after the last line that a file can have.
 type Boundary = Int where 1 <= it <= (1 << 56) + 1
-
-// The lines from `first` up to `end`, which isn't one of them.
-data LineRange { first: Boundary, end: Boundary } where first <= end
 
 // On one side: the number of the next line, where git's hunk ends, and how many lines just above
 // the next one are in the current stretch of removed and added lines.
@@ -163,13 +161,14 @@ fn ranges_in(header: [u8]) -> (LineRange, LineRange)? {
   (try range_in(before), try range_in(after))
 }
 
-// Reads a range such as `3,2`, or `3` for a single line. `3,0` is the gap after line 3.
+// Reads a range such as `3,2`, or `3` for a single line.
 fn range_in(text: [u8]) -> LineRange? {
-  (start_text, count_text) = text.cut(',')
-  start = try Size.of(try start_text.parse_digits(10))
-  count = try Size.of(try (count_text else "1").parse_digits(10))
-  first = try Boundary.of(if count == 0 { start + 1 } else { start })
-  LineRange { first, end: try Boundary.of(first + count) }
+  (start, count) = text.cut(',')
+  range = try range_of(try start.parse_digits(10), try (count else "1").parse_digits(10))
+
+  // This asks more than `Change.new` does, since a Hunk may start at any line of a header's range.
+  // So each of those has to be a line that a file can have.
+  if Boundary.of(range.end) is none { none } else { range }
 }
 
 // The claims are written in terms of these definitions.

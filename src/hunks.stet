@@ -8,6 +8,7 @@ import ./diff_rules {
   end_of, first_of, fit_together, growth, growth_above, is_above, is_in_range, is_rewritten,
   lines_up,
 }
+import ./line_ranges { LineRange, range_of }
 
 // Lines that an edit rewrote, as the four numbers of a header from `git diff -U0`, which is
 // `@@ -old_start,old_count +new_start,new_count @@`. As there, a range whose count is 0 starts at
@@ -24,19 +25,7 @@ pub Hunk is Shown {
 // Carrying on would compare lines that have nothing to do with each other.
 pub data BadHunk { hunk: Hunk }
 
-// The lines from `first` up to `end`, which isn't one of them.
-data Span { first: Int, end: Int }
-  where 1 <= first <= end <= (1 << 57) + 1 and first <= (1 << 56) + 1
-
-Span is Ordered
-
-fn span_of(start: Int, count: Int) -> Span? {
-  if Size.of(start) is none or Size.of(count) is none { return none }
-  first = if count == 0 { start + 1 } else { start }
-  if first == 0 { none } else { Span { first, end: first + count } }
-}
-
-type Rewrite { hunk: Hunk, removed: Span, added: Span }
+type Rewrite { hunk: Hunk, removed: LineRange, added: LineRange }
   claim is_in_range(@hunk, :before) and is_in_range(@hunk, :after)
   claim @removed.first == first_of(@hunk, :before) and @removed.end == end_of(@hunk, :before)
   claim @added.first == first_of(@hunk, :after) and @added.end == end_of(@hunk, :after)
@@ -45,8 +34,8 @@ fn Hunk.rewrite(self) -> Rewrite fails BadHunk {
   claim succeeds == (is_in_range(self, :before) and is_in_range(self, :after))
   claim if succeeds { result.hunk == self }
 
-  removed = span_of(@old_start, @old_count) else fail BadHunk { hunk: self }
-  added = span_of(@new_start, @new_count) else fail BadHunk { hunk: self }
+  removed = range_of(@old_start, @old_count) else fail BadHunk { hunk: self }
+  added = range_of(@new_start, @new_count) else fail BadHunk { hunk: self }
   Rewrite { hunk: self, removed, added }
 }
 
