@@ -1,8 +1,16 @@
 # coverage
-A Stet package that carries line and branch coverage across an edit, to show which new code is untested and which untouched code quietly lost its tests. Give it a git diff and the LCOV reports of several runs before and after, or else the changed line ranges and the execution counts. It opens no files and runs nothing, so it works with any coverage tool.
+This Stet package tells a reviewer what one change did to a project's line and branch coverage. It finds new code that's untested and untouched code that quietly lost its tests, and it explains the movement in the total. It sets aside code whose coverage varies between identical runs, and treats a missing report as unknown coverage.
 
-Add it to your project with `stet add PATH/TO/THIS/FOLDER review/coverage`.
+You give it a git diff, and the LCOV reports of one or more test runs from before and after the change. You can also give the changed lines and the execution counts by hand, so it works with any coverage tool. It opens no files and runs nothing itself. Read [Limits](#limits) before you rely on its verdict.
 
+## Try it
+Make a new tool, and add this package to it.
+```sh
+stet new review tool empty
+cd review
+stet add PATH/TO/THIS/FOLDER review/coverage
+```
+Put this in src/main.stet.
 ```stet
 import io
 import review/coverage { Change, Run }
@@ -15,17 +23,50 @@ fn run_of(lcov_file: Path, root: Str) -> Run {
 }
 
 fn main() -> u8 {
-  // From `git diff OLD NEW > change.diff`.
   change = Change.new(coverage.read_diff(io.read("change.diff")))
-
   before = [run_of("old-1.info", "/ci/old"), run_of("old-2.info", "/ci/old")]
   after = [run_of("new-1.info", "/ci/new"), run_of("new-2.info", "/ci/new")]
-  report = coverage.compare(change, before, after, leave_out: ["test/", "*.md", "package.json"])
+  report = coverage.compare(change, before, after, leave_out: ["test/", "*.md"])
 
   Console.print(report.summary())
   if report.verdict() is :clean { 0 } else { 1 }
 }
 ```
+Write its five input files. In real use, the diff comes from `git diff OLD NEW`, and each report comes from one run of your tests. `DA:3,0` says that line 3 ran 0 times.
+```sh
+cat > change.diff <<'END'
+diff --git a/README.md b/README.md
+--- a/README.md
++++ b/README.md
+@@ -1 +1 @@
+-Orders over 100 get a discount.
++Orders over 500 get a discount.
+diff --git a/cart.c b/cart.c
+--- a/cart.c
++++ b/cart.c
+@@ -1,5 +1,7 @@
+ int total(int sum) {
+-  if (sum > 100)
++  if (sum < 0)
++    return 0;
++  if (sum > 500)
+     sum -= 10;
+   if (is_retry())
+     log_retry();
+END
+
+report() { printf '%s\n' "$@" end_of_record; }
+report SF:/ci/old/cart.c DA:1,1 DA:2,1 DA:3,1 DA:4,1 DA:5,1 > old-1.info
+report SF:/ci/old/cart.c DA:1,1 DA:2,1 DA:3,1 DA:4,1 DA:5,1 > old-2.info
+report SF:/ci/new/cart.c DA:1,1 DA:2,1 DA:3,0 DA:4,1 DA:5,0 DA:6,1 DA:7,1 > new-1.info
+report SF:/ci/new/cart.c DA:1,1 DA:2,1 DA:3,0 DA:4,1 DA:5,0 DA:6,1 DA:7,0 > new-2.info
+```
+Allow the tool to read those files, and run it.
+```sh
+stet needs src/main.stet --fix
+stet run
+```
+It prints this, and exits with 1. No test reaches the new `return 0`, and the untouched discount on line 5 no longer runs.
 ```text
 This change needs tests.
 
@@ -33,24 +74,25 @@ Untested additions
   cart.c:3
 
 Indirect losses
-  cart.c:4
-
-Set aside as flaky
   cart.c:5
 
+Set aside as flaky
+  cart.c:7
+
 Lines
-  before: 3 covered
-  after: 2 covered, 2 untested, 1 flaky
-  +1  added, covered (1)
+  before: 5 covered
+  after: 4 covered, 2 untested, 1 flaky
+  +2  added, covered (2)
    0  added, untested (1)
+  -1  removed, was covered (1)
   -1  lost tests (1)
-   0  still covered (1)
+   0  still covered (2)
   -1  was covered, now flaky (1)
   -1  in all
 
-Left out: 2 files
+Left out: 1 file
 ```
-demo/main.stet gives its hunks and counts by hand, with branches and a function that moves to another file.
+For a second example, run `stet run demo/main.stet` in this package's folder. It gives its hunks and counts by hand, with branches and a function that moves to another file.
 
 ## What you give it
 **The change** is `Change.new(files, moves)`. A file that it doesn't name is untouched, unless it's inside a path that the change names on both sides.
