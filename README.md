@@ -96,14 +96,15 @@ For a second example, run `stet run demo/main.stet` in this package's folder. It
 
 ## What you give it
 **The change** is `Change.new(files, moves)`. A file that it doesn't name is untouched, unless it's inside a path that the change names on both sides.
-- `coverage.read_diff(text)` makes the files from what `git diff` prints, as text or bytes, in the diff's order. It can have any amount of context. A copy is an added file, a changed binary file or a symbolic link with a new target is deleted and then added, and a file whose mode alone changed is skipped. It refuses a merge's combined diff, color, and prefixes other than `a/` and `b/`. It also refuses `git diff --no-index old new`, which gives a file two paths with no rename. To override a user's settings, give git `--no-color --no-ext-diff --no-textconv --submodule=short --ignore-submodules=untracked --src-prefix=a/ --dst-prefix=b/`.
+- `coverage.read_diff(text)` makes the files from what `git diff` prints, as text or bytes, in the diff's order. The diff can have any amount of context. A copy is an added file, and a file whose mode alone changed is skipped. A changed binary file, or a symbolic link with a new target, is deleted and then added.
+- `read_diff` refuses a merge's combined diff, color, and prefixes other than `a/` and `b/`. It also refuses `git diff --no-index old new`, which gives a file two paths with no rename. To override a user's settings, give git `--no-color --no-ext-diff --no-textconv --submodule=short --ignore-submodules=untracked --src-prefix=a/ --dst-prefix=b/`.
 - Each file is `:added(path)`, `:deleted(path)`, `:edited(path, hunks)` or `:renamed(old_path, new_path, hunks)`. Give `compare` patterns for files that your coverage tool never reports on, such as documents, or their reports will count as missing. To insist on a report for an untouched file, name it as `:edited(path, [])`.
 - Git names an updated submodule, such as `lib`, and none of its files. So where the change names `lib` on both sides, each unnamed file whose path begins with `lib/` counts as deleted and then added. All its untested code is then an untested addition, and its reports are expected on both sides once any run reports on it. The same goes for a link that's pointed at another folder.
 - A `Hunk` is the four numbers of a header from `git diff -U0`, where a count that git leaves out is 1. Every line in a hunk counts as rewritten, so don't copy the headers of a diff that has context lines.
 - A `Move { from, to, count }` says that some removed lines are the same code as some added ones, in any file. They're then compared like untouched lines.
 - `change.new_position(path, line)` and `change.old_position(path, line)` map a line to the other side.
 
-**A run** is one run of the whole test suite. Fill it with `add_lcov(text, root, folder)`, or with `add_line(path, line, count)` and `add_branch(path, line, branch, count)`.
+**A run** is one run of the whole test suite, and it takes two on a side to show that anything there is flaky. Fill it with `add_lcov(text, root, folder)`, or with `add_line(path, line, count)` and `add_branch(path, line, branch, count)`.
 - `add_lcov` reads each record's `DA` and `BRDA` lines, and numbers each line's branches from 0 within the record. The optional `root` is taken off the paths inside it. Records for the same file add up, and empty text adds nothing.
 - If the tests ran in a subfolder, give the optional `folder`. Node, run in p/, writes `SF:a.js` where git says p/a.js, so read that with `add_lcov(text, folder: "p")`. Once the root is off, the folder goes in front of each path that doesn't begin with `/`.
 - A report's paths are simplified by their text alone, by dropping each `./` and each `name/../`. That's done before the root is taken off, and again once the folder is on. So `test/../h.h` is h.h, and `../u.js` in the folder `p` is u.js. Paths that you give by hand, a diff's paths and the patterns stay as they're written.
@@ -122,6 +123,8 @@ For a second example, run `stet run demo/main.stet` in this package's folder. It
 Input that contradicts itself is refused, with a `BadChange`, a `BadCount` or a `StaleReport` that says where. Text that's no diff or no report is refused with a `BadDiff` or a `BadReport`. Each has a `reason`, and the number of the first `line` that can't be right, or of the last if the text ends too soon.
 
 ## What you get
+`compare` returns a `Report`.
+
 | Call | What it returns |
 |-|-|
 | `report.verdict()` | `:needs_tests` if there's an untested addition or an indirect loss. Otherwise `:inconclusive` if a report is missing, if a side has no report on any file (`report.is_unmeasured`), or if anything is in `excluded_covered` or `included_untested`, and else `:clean`. |
@@ -174,9 +177,9 @@ The package takes your diff and your reports at their word.
 - The files in a submodule or a folder's link that's added, removed or moved have missing reports, since they count as untouched and only one side has them. Unless you leave them out, the change is `:inconclusive` at best, and their untested code isn't listed.
 
 ## What's proved
-These hold for lines and for branches. Most are stated in laws/, and src/diff_rules.stet defines what hunks and moves mean.
+In short, it's proved that the categories add up exactly to the change in covered code, and that code with a missing report is unknown. It's also proved that untouched code is called a loss only if every earlier run covered it and no later run did. The summary's text, and much of the reading of diffs and reports, are only tested.
 
-The proofs take your input at its word. "Untouched" means that the change doesn't say otherwise, and "the same branch" means the same number on the same line.
+The rules below hold for lines and for branches, and take your input at its word. "Untouched" means that the change doesn't say otherwise, and "the same branch" means the same number on the same line. The proofs cover the calls that return, and say nothing of time or memory.
 
 **The input**
 - `Change.new` accepts a change exactly when it's consistent: its numbers are in range, no file is named twice on a side, each file's hunks line up without overlapping, and each move takes removed lines to added ones that no other move has.
@@ -219,10 +222,15 @@ If you give patterns, the rules below on entries, findings and the verdict are a
 - In a `:clean` change, any untouched or moved code that every earlier run covered is still covered by at least one later run.
 
 ## What's only tested
-- **The summary.** Those of generated projects are read back, to check that their ranges name exactly the findings, that their rows add up to "in all", and that their totals, headline and missing reports are the report's. Fixed examples check the layout, and the "Left out" line. Drawn file names check that none can forge a row, or put a control character in a summary or a refusal.
-- **The rest of a report:** the choice among the other categories, that nothing is listed twice, that lines and branches are kept apart, and the order of entries and of missing reports. Reports are compared with generated projects whose lines know their own history. Those include files that swap or reuse paths, files inside a changed path, empty runs, runs with none of a file's lines or branches, reports missing on both sides, and paths that are left out.
-- **Which file, hunk or move a `BadChange` blames.** Generated diffs are damaged, and checked against a reader that goes line by line. Fixed examples check the wording of each refusal.
-- **The rest of the readers:** which text is refused, which line is blamed and why; a diff's files, with their kinds, paths and order; and that each stretch is one hunk, numbered as by `-U0`. Generated diffs and reports are read back, and damaged. That two spellings of a report's path give the same answer is tested against a slow simplifier. test/git_files.stet reads the real git's diffs of copies, renames and binary files with awkward names. That a link with a new target keeps no lines is only tested too: test/git_links.stet turns files, folders, links and submodules into each other, and checks that only lines with the same text are paired.
-- **That diff_rules.stet reads a hunk as git means it.** test/git.stet has the real git compare 500 random edits, with context and without, and checks every line's position against the files' text. Three examples have counts that were recorded from gcov, and two from Node, but no test runs a coverage tool.
+- **The summary is read back** for generated projects. Its ranges have to name exactly the findings, its rows have to add up to "in all", and its totals, headline and missing reports have to be the report's. Fixed examples check the layout and the "Left out" line. Drawn file names check that none can forge a row, or put a control character in a summary or a refusal.
+- **The rest of a report is compared with a model,** in which each line of a generated project knows its own history. That checks the choice among the other categories, that nothing is listed twice, that lines and branches are kept apart, and the order of entries and of missing reports. The projects have files that swap or reuse paths, files inside a changed path, empty and partial runs, and paths that are left out.
+- **Damaged changes check which file, hunk or move a `BadChange` blames,** against a reader that goes line by line. Fixed examples check the wording of each refusal.
+- **Generated diffs and reports are read back, and damaged.** That checks which text is refused, and which line is blamed and why. It also checks a diff's files, with their kinds, paths and order, and that each stretch of changed lines is one hunk, numbered as by `-U0`. A slow simplifier checks that two spellings of a report's path give the same answer.
+- **The real git checks that a diff is read as git means it.** test/git.stet has it compare 500 random edits, with context and without, and checks every line's position against the files' text. test/git_files.stet reads its diffs of copies, renames and binary files with awkward names. test/git_links.stet turns files, folders, links and submodules into each other, and checks that only lines with the same text are paired. That a link with a new target keeps no lines is only tested too.
+- **No test runs a coverage tool.** Three examples have counts that were recorded from gcov, and two from Node.
+- **Large inputs are tried by two scripts.** test/large.stet compares a million lines, with patterns, without, and as a submodule. test/large_text.stet times the readers on texts of millions of lines.
 
-That each entry has a side and a category is checked at run time. The proofs cover the calls that return, and say nothing of time or memory. test/large.stet runs a million lines, with patterns, without, and as a submodule, and test/large_text.stet times the readers on texts of millions of lines.
+That each entry has a side and a category is checked at run time.
+
+## Working on it
+coverage.stet has the public names, and src/ has the code. Most of what's proved is stated in laws/, and src/diff_rules.stet defines what hunks and moves mean there. NOTES.md has the rules that a change has to keep. Check your work with `stet prove --thorough`, and then `stet test --thorough --scripts`, which also runs the example above.
