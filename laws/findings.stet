@@ -67,7 +67,6 @@ pub proof fn every_loss_is_reported(
     prove report.breakdown(now.measure()).explains(change, before, after, now.measure())
     entries = report.breakdown(now.measure()).entries
     if entries.first_where(entry => entry.state(:after)?.point == now) is some(found) {
-      prove found.category == :lost
       prove report.indirect_losses().has(found)
     }
   }

@@ -131,6 +131,8 @@ proof fn remainder_gives_the_report(change: Change, before: [Run], after: [Run],
   }
 
   if patterns.is_empty() { return }
+
+  // A law covers each case.
   if left_out_paths(change, before, after, patterns).is_empty() {
     unmatched_patterns_change_nothing(change, before, after, patterns)
   } else {
@@ -171,7 +173,6 @@ proof fn other_code_remains(
   }
 
   paths = Set.of(left_out_paths(change, before, after, patterns))
-  other_coverage_is_kept(before, paths, point)
   other_coverage_is_kept(after, paths, point)
 
   // Code only goes to a path that the change names, so that path is left out if it's matched.

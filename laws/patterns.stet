@@ -108,7 +108,6 @@ pub proof fn patterns_hide_no_other_addition(
   remainder_gives_the_report(change, before, after, patterns)
   if remainder_of(change, before, after, patterns) returns rest {
     other_code_remains(change, before, after, patterns, :after, point)
-    prove is_untested_addition(rest.change, rest.after, point)
     untested_additions_are_exact(rest.change, rest.before, rest.after, point)
   }
 }
@@ -133,7 +132,6 @@ pub proof fn patterns_hide_no_other_loss(
   if remainder_of(change, before, after, patterns) returns rest {
     other_code_remains(change, before, after, patterns, :before, was)
     other_code_remains(change, before, after, patterns, :after, now)
-    prove is_loss(rest.change, rest.before, rest.after, was, now)
     every_loss_is_reported(rest.change, rest.before, rest.after, was, now)
   }
 }

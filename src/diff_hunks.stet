@@ -20,7 +20,6 @@ pub fn read_hunks(edit lines: DiffLines, absent: Side?) -> List<Hunk> fails Diff
   var reader = HunkReader { absent }
   loop {
     decreases lines.all.size - lines.taken
-    invariant lines.all == old lines.all and start <= lines.taken
     invariant if lines.taken == start {
       reader.is_between_hunks() and not reader.follows_a_line
     } else {
